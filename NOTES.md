@@ -1,0 +1,21 @@
+# Notes
+
+## Open questions
+SPEC.md is a brief, so these were decided here. README.md has the rules that came of them.
+
+- **Which way is backward?** Away from the hinge, along the shelf, whoever owns the piece.
+- **Do friends shove each other?** Yes. The spec says only that taller pieces shove shorter ones.
+- **Is crossing a move, or part of shutting the door?** A move, since pieces "can" cross. After it, a
+  piece's "own half" is the one that it stands on.
+- **Does the door open by itself?** No. Opening takes a turn, and counts as moving the door.
+- **What if nobody reaches a dish?** A side with no pieces or no move loses, and the third time that
+  a position comes up is a draw.
+
+## Rules that must always hold
+1. Each door square meets exactly one shelf square, and that square meets it back.
+2. All shoves are decided from the position before the door shuts.
+3. The door never moves on two turns in a row.
+4. I lose a piece only when it's pushed off the end of its shelf, and no piece appears from nowhere.
+5. A piece moves only on its owner's turn and by its pattern, and crosses only while the door is
+   shut. The opponent plays by the same rules.
+6. Reaching the other side's butter dish ends the game, and nothing is played after that.
