@@ -71,6 +71,11 @@ pub proof fn squares_meet_in_pairs(a: Square, b: Square) {
   claim if a.facing() == b.facing() { a == b }
 }
 
+// The square that's this far away on the same half, if there is one.
+pub fn Square.offset(self, shelves: Int, slots: Int) -> Square? {
+  Square { ..self, shelf: try ShelfNumber.of(@shelf + shelves), slot: try Slot.of(@slot + slots) }
+}
+
 pub fn Square.is_dish(self) -> Bool { Army.all.any(army => army.dish() == self) }
 
 // The slot's letter is a capital in the door, so B2 faces b2.

@@ -1,0 +1,151 @@
+// A position, the moves that it allows, and what they do.
+import ./board { Army, Board, Rank, ShelfNumber, Slot, Square, squares }
+import ./shove
+
+pub type Move = swing | step(from: Square, to: Square)
+
+pub data Position {
+  board: Board = Board.start(),
+  turn: Army = :condiments,
+  is_shut: Bool = false,
+  door_just_moved: Bool = false,
+}
+
+// Why a move isn't allowed.
+pub table Refusal | message: Str {
+  door_just_moved | "The door can't move on two turns in a row."
+  not_yours       | "You have no piece there."
+  occupied        | "That square is taken. Pieces are captured only by shoves."
+  out_of_reach    | "That piece doesn't move that way."
+  door_open       | "Pieces can cross only while the door is shut."
+  dish_covered    | "Nobody can cross straight onto a butter dish."
+}
+
+// Whether a piece of this rank can move by this many shelves and slots.
+pub fn is_in_pattern(rank: Rank, shelves: Int, slots: Int) -> Bool {
+  is_straight = shelves == 0 and slots is -1 | 1 or slots == 0 and shelves is -1 | 1
+  is_diagonal = shelves is -1 | 1 and slots is -1 | 1
+  match rank {
+    :short => is_straight or is_diagonal
+    :medium => is_diagonal
+    :tall => is_straight
+  }
+}
+
+pub fn Position.refusal(self, move: Move) -> Refusal? {
+  claim if move is :swing { (result is none) == not @door_just_moved }
+  claim if move is :step(from, to) { (result is none) == @allows_step(from, to) }
+
+  :step(from, to) = move else return if @door_just_moved { :door_just_moved } else { none }
+  piece = @board.at(from) else return :not_yours
+  if piece.army != @turn { return :not_yours }
+  if to == from.facing() {
+    if not @is_shut { return :door_open }
+    if to.is_dish() { return :dish_covered }
+  } else if to.half != from.half
+      or not is_in_pattern(piece.rank, to.shelf - from.shelf, to.slot - from.slot) {
+    return :out_of_reach
+  }
+
+  if @board.at(to) is none { none } else { :occupied }
+}
+
+pub spec fn Position.allows_step(self, from: Square, to: Square) -> Bool {
+  piece = @board.at(from) else return false
+  shelves = (to.shelf - from.shelf).abs()
+  slots = (to.slot - from.slot).abs()
+  can_reach = if to.half != from.half {
+    @is_shut and shelves + slots == 0 and not (to.shelf == 1 and to.slot == 4)
+  } else {
+    match piece.rank {
+      :short => max(shelves, slots) == 1
+      :medium => shelves == 1 and slots == 1
+      :tall => shelves + slots == 1
+    }
+  }
+
+  piece.army == @turn and can_reach and @board.at(to) is none
+}
+
+pub fn Position.allows(self, move: Move) -> Bool { @refusal(move) is none }
+
+// Every move that's allowed, with the door's first.
+pub fn Position.moves(self) -> List<Move> {
+  claim every move in result { @allows(move) }
+
+  var found = List<Move>()
+  if @allows(:swing) { found.push(:swing) }
+  for from in squares {
+    if not @board.holds(from, @turn) { continue }
+    if @allows(:step(from, from.facing())) { found.push(:step(from, from.facing())) }
+    for shelves in -1..=1 {
+      for slots in -1..=1 {
+        to = from.offset(shelves, slots) else continue
+        if @allows(:step(from, to)) { found.push(:step(from, to)) }
+      }
+    }
+  }
+
+  found
+}
+
+pub fn Position.after(self, move: Move) -> Position {
+  proved require @allows(move)
+  claim result.turn != @turn
+  claim result.door_just_moved == (move is :swing)
+  claim (result.is_shut != @is_shut) == (move is :swing)
+
+  // Only shutting the door shoves.
+  claim if move is :swing {
+    result.board == if @is_shut { @board } else { shove.after_shutting(@board) }
+  }
+
+  // A step carries one piece to an empty square, and leaves the rest alone.
+  claim if move is :step(from, to) {
+    @board.at(to) is none
+      and result.board.at(to) == @board.at(from)
+      and result.board.at(from) is none
+      and every other: Square {
+        other == from or other == to or result.board.at(other) == @board.at(other)
+      }
+  }
+
+  var next = Position { ..self, turn: @turn.other(), door_just_moved: move is :swing }
+  match move {
+    :swing => {
+      if not @is_shut { next.board = shove.after_shutting(@board) }
+      next.is_shut = not @is_shut
+    }
+    :step(from, to) => {
+      next.board.put(to, @board.at(from))
+      next.board.put(from, none)
+    }
+  }
+
+  next
+}
+
+pub type Outcome = won(Army, Victory) | drawn(Draw)
+pub type Victory = butter | last_standing | boxed_in
+pub type Draw = both_dishes | repetition
+
+pub fn Position.has_butter(self, army: Army) -> Bool { @board.holds(army.other().dish(), army) }
+
+// How the game has ended, if it has. Only a Game can see a repetition.
+pub fn Position.outcome(self) -> Outcome? {
+  claim every army: Army {
+    (result == :won(army, :butter)) == (@has_butter(army) and not @has_butter(army.other()))
+  }
+
+  claim if @has_butter(:condiments) and @has_butter(:leftovers) { result == :drawn(:both_dishes) }
+
+  if Army.all.all(army => @has_butter(army)) { return :drawn(:both_dishes) }
+  if Army.all.first_where(army => @has_butter(army)) is some(army) { return :won(army, :butter) }
+  for army in Army.all {
+    if not squares.any(square => @board.holds(square, army)) {
+      return :won(army.other(), :last_standing)
+    }
+  }
+
+  if @door_just_moved and @moves().is_empty() { :won(@turn.other(), :boxed_in) } else { none }
+}
