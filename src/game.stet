@@ -1,0 +1,58 @@
+// A whole game: the turns so far, and the position that they've led to. Both players move through
+// `Game.play`.
+import ./position { Move, Outcome, Position }
+
+const repetitions_for_draw = 3
+
+pub data Turn { before: Position, move: Move }
+
+pub type Game { pub readonly position: Position, pub readonly turns: List<Turn> }
+  // The door never moves on two turns in a row.
+  claim every i in 1..@turns.size {
+    not (@turns[i - 1].move is :swing and @turns[i].move is :swing)
+  }
+
+  // Every move was allowed, and none was played after the end.
+  claim every turn in @turns {
+    turn.before.allows(turn.move) and turn.before.outcome() is none
+  }
+
+  // Each position comes from the move before it.
+  claim every i in 1..@turns.size { @turns[i - 1].leads_to(@turns[i].before) }
+  claim if @turns.last() is some(turn) { turn.leads_to(@position) }
+
+fn Turn.leads_to(self, next: Position) -> Bool {
+  @before.allows(@move) and next == @before.after(@move)
+}
+
+pub fn Game.new(start: Position = Position {}) -> Game { Game { position: start, turns: [] } }
+
+// How many earlier turns began from this position.
+pub fn Game.times_seen(self, position: Position) -> Int {
+  @turns.count(turn => turn.before == position)
+}
+
+pub fn Game.outcome(self) -> Outcome? {
+  if @position.outcome() is some(ending) { return ending }
+  if @times_seen(@position) + 1 >= repetitions_for_draw { :drawn(:repetition) } else { none }
+}
+
+// Returns false, and changes nothing, if the move isn't allowed or the game is over.
+pub fn Game.play(edit self, move: Move) -> Bool {
+  claim result == ((old self).outcome() is none and (old @position).allows(move))
+  claim if result {
+    @turns == old @turns + [Turn { before: old @position, move }]
+  } else {
+    identical(self, old self)
+  }
+
+  if @outcome() is not none or not @position.allows(move) { return false }
+  @turns.push(Turn { before: @position, move })
+  @position = @position.after(move)
+  true
+}
+
+// Takes back the last turn, if there is one.
+pub fn Game.undo(edit self) {
+  if @turns.pop() is some(turn) { @position = turn.before }
+}
