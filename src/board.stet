@@ -2,6 +2,7 @@
 
 pub const shelf_count = 4
 pub const slot_count = 5
+pub const square_count = 2 * shelf_count * slot_count
 
 // Shelves are counted from the top, and the slots of a shelf from the hinge.
 pub type ShelfNumber = Int where 0 <= it < shelf_count
@@ -58,6 +59,9 @@ fn list_squares() -> List<Square> {
 
   found
 }
+
+// The square's place in `squares`.
+pub fn Square.index(self) -> Int { (Int(@half) * shelf_count + @shelf) * slot_count + @slot }
 
 // The square that this one meets when the door is shut.
 pub fn Square.facing(self) -> Square {

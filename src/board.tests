@@ -2,6 +2,7 @@ import ./diagrams { board_of, square }
 
 test "every square is listed once" (any_square: Square) {
   expect squares.count(listed => listed == any_square) == 1
+  expect squares[any_square.index()] == any_square
 }
 
 test "a square faces the one with the same letter and shelf" {

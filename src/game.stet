@@ -32,9 +32,13 @@ pub fn Game.times_seen(self, position: Position) -> Int {
   @turns.count(turn => turn.before == position)
 }
 
+pub fn Game.would_draw_by_repeating(self, position: Position) -> Bool {
+  @times_seen(position) + 1 >= repetitions_for_draw
+}
+
 pub fn Game.outcome(self) -> Outcome? {
   if @position.outcome() is some(ending) { return ending }
-  if @times_seen(@position) + 1 >= repetitions_for_draw { :drawn(:repetition) } else { none }
+  if @would_draw_by_repeating(@position) { :drawn(:repetition) } else { none }
 }
 
 // Returns false, and changes nothing, if the move isn't allowed or the game is over.
