@@ -1,0 +1,198 @@
+// Draws the board, laid flat with the door on the left and the hinge in the middle.
+//
+// Every mark has its own shape as well as its own color, so the game can be played with NO_COLOR.
+import extra/tui { Color, Frame, Style }
+import ./board { Army, Half, Piece, Rank, Square, shelf_count, slot_count, squares }
+import ./position { Position }
+import ./shove { Shove }
+
+// A square has three rows for its piece, and then the shelf.
+const square_width = 7
+const square_height = 4
+const piece_rows = square_height - 1
+
+const half_width = slot_count * square_width
+const bottom = shelf_count * square_height + 1
+const hinge = half_width + 4
+
+pub const width = 2 * hinge + 1
+pub const height = bottom + 1
+
+pub data Scene {
+  position: Position,
+  cursor: Square? = none,
+  held: Square? = none,
+  targets: List<Square> = [],
+
+  // The squares that the last move changed.
+  trail: List<Square> = [],
+}
+
+// The light goes out while the door is shut.
+table Light | plain: u8 | checked: u8 | marked: u8 | shelf: u8 | ink: u8 | faint: u8 {
+  on        | 231       | 195         | 229        | 110       | 16      | 246
+  off       | 234       | 236         | 60         | 67        | 231     | 244
+}
+
+table piece_color(light: Light, army: Army, rank: Rank) -> u8 {
+  :on  | :condiments | :short  => 130
+  :on  | :condiments | :medium => 172
+  :on  | :condiments | :tall   => 160
+  :on  | :leftovers  | :short  => 29
+  :on  | :leftovers  | :medium => 31
+  :on  | :leftovers  | :tall   => 25
+  :off | :condiments | :short  => 209
+  :off | :condiments | :medium => 220
+  :off | :condiments | :tall   => 203
+  :off | :leftovers  | :short  => 79
+  :off | :leftovers  | :medium => 81
+  :off | :leftovers  | :tall   => 75
+}
+
+// A piece is as many rows tall as its height, which is printed in the middle of its last row.
+table sprite(army: Army, rank: Rank) -> [Str; piece_rows] {
+  :condiments | :short  => ["", "", "▟ ▙"]
+  :condiments | :medium => ["", "▗█▖", "█ █"]
+  :condiments | :tall   => ["▗█▖", "▟█▙", "█ █"]
+  :leftovers  | :short  => ["", "", "▜ ▛"]
+  :leftovers  | :medium => ["", "▄▄▄", "▜ ▛"]
+  :leftovers  | :tall   => ["▄▄▄", "███", "▜ ▛"]
+}
+
+const butter = Style { color: :numbered(16), background: :numbered(220), bold: true }
+const alarm: Color = :numbered(197)
+const casing = Style { color: :numbered(67) }
+
+fn Scene.light(self) -> Light {
+  if @position.is_shut { :off } else { :on }
+}
+
+fn Scene.background(self, square: Square) -> Color {
+  if @held == square or @trail.has(square) { return :numbered(@light().marked) }
+  :numbered(if (square.shelf + square.slot) % 2 == 0 { @light().plain } else { @light().checked })
+}
+
+fn left_of(square: Square) -> Int {
+  match square.half {
+    :door => hinge - 1 - (square.slot + 1) * square_width
+    :fridge => hinge + 2 + square.slot * square_width
+  }
+}
+
+fn top_of(square: Square) -> Int { 1 + square.shelf * square_height }
+
+pub fn draw(edit frame: Frame, scene: Scene) {
+  for half in Half.all { draw_half(edit frame, scene, half) }
+  draw_hinge(edit frame, scene.position.is_shut)
+  for square in squares {
+    piece = scene.position.board.at(square) else continue
+    draw_piece(edit frame, scene, piece, square, left_of(square) + 2)
+  }
+
+  if not scene.position.is_shut {
+    for coming in shove.shoves(scene.position.board) { draw_warning(edit frame, scene, coming) }
+  }
+
+  for target in scene.targets { mark(edit frame, scene, target, 3, 1, "●", :numbered(35)) }
+  if scene.held is some(held) { mark(edit frame, scene, held, 3, 3, "▲", :numbered(35)) }
+  if scene.cursor is some(cursor) {
+    draw_corners(edit frame, scene, cursor, ["┏", "┓", "┗", "┛"], scene.light().ink)
+    draw_corners(edit frame, scene, cursor.facing(), ["╭", "╮", "╰", "╯"], scene.light().faint)
+  }
+}
+
+fn draw_half(edit frame: Frame, scene: Scene, half: Half) {
+  left = if half is :door { hinge - half_width - 2 } else { hinge + 1 }
+  draw_box(edit frame, left, left + half_width + 1)
+  frame.put(left + 2, 0, " {half.name.upper_ascii()} ", Style { bold: true })
+  for square in squares.filter(each_square => each_square.half == half) {
+    draw_square(edit frame, scene, square)
+    frame.put(left_of(square) + 2, bottom, " {square.column_name()} ", Style {})
+    label_column = if half is :door { 0 } else { width - 1 }
+    frame.put(label_column, top_of(square) + 1, "{square.shelf + 1}", Style {})
+  }
+}
+
+fn draw_box(edit frame: Frame, left: Int, right: Int) {
+  line = "─".repeat(max(right - left - 1, 0))
+  frame.put(left, 0, "╭{line}╮", casing)
+  frame.put(left, bottom, "╰{line}╯", casing)
+  for row in 1..bottom {
+    for column in [left, right] { frame.put(column, row, "│", casing) }
+  }
+}
+
+// While the door is shut, each shelf is bridged to the one that it meets.
+fn draw_hinge(edit frame: Frame, is_shut: Bool) {
+  for shelf in 1..=shelf_count {
+    row = shelf * square_height
+    if is_shut {
+      frame.put(hinge - 1, row, "╪═╪", Style { color: :numbered(172), bold: true })
+    } else if shelf is 1 | 3 {
+      frame.put(hinge - 1, row, "├o┤", casing)
+    }
+  }
+}
+
+fn draw_square(edit frame: Frame, scene: Scene, square: Square) {
+  shelf_color: Color = :numbered(scene.light().shelf)
+  for row in 0..piece_rows {
+    mark(edit frame, scene, square, 0, row, " ".repeat(square_width), shelf_color)
+  }
+
+  if square.is_dish() {
+    mark(edit frame, scene, square, 1, piece_rows - 1, "▁▄▄▄▁", :numbered(220))
+    frame.put(
+      left_of(square),
+      top_of(square) + piece_rows,
+      "BUTTER".pad_start(square_width),
+      butter,
+    )
+  } else {
+    mark(edit frame, scene, square, 0, piece_rows, "▀".repeat(square_width), shelf_color)
+  }
+}
+
+fn draw_piece(edit frame: Frame, scene: Scene, piece: Piece, square: Square, column: Int) {
+  color: Color = :numbered(piece_color(scene.light(), piece.army, piece.rank))
+  style = Style { color, background: scene.background(square) }
+  for row, line in sprite(piece.army, piece.rank) {
+    frame.put(column, top_of(square) + row, line, style)
+  }
+
+  label = Style { ..style, reverse: true, bold: true }
+  frame.put(column + 1, top_of(square) + piece_rows - 1, "{piece.rank.height}", label)
+}
+
+// Shows, behind a piece, what shutting the door now would do to it.
+fn draw_warning(edit frame: Frame, scene: Scene, coming: Shove) {
+  in_door = coming.from.half is :door
+  sign = match coming.to {
+    none => "✗"
+    some(to) if to.slot == coming.from.slot + 1 => if in_door { "‹" } else { "›" }
+    else => if in_door { "«" } else { "»" }
+  }
+
+  mark(edit frame, scene, coming.from, if in_door { 1 } else { 5 }, piece_rows - 1, sign, alarm)
+}
+
+fn draw_corners(edit frame: Frame, scene: Scene, square: Square, corners: [Str; 4], color: u8) {
+  for i, corner in corners {
+    column = i % 2 * (square_width - 1)
+    mark(edit frame, scene, square, column, i / 2 * (piece_rows - 1), corner, :numbered(color))
+  }
+}
+
+// Writes on a square's background. The column and row count from the square's top left.
+fn mark(
+  edit frame: Frame,
+  scene: Scene,
+  square: Square,
+  column: Int,
+  row: Int,
+  text: Str,
+  color: Color,
+) {
+  style = Style { color, background: scene.background(square), bold: true }
+  frame.put(left_of(square) + column, top_of(square) + row, text, style)
+}
