@@ -2,6 +2,7 @@
 import extra/term_ui as ui
 import extra/tui { Key, Style }
 import ./app { App }
+import ./commentary { Tone }
 import ./picture { Scene }
 
 // The opponent waits this long, so that its move is seen apart from the player's.
@@ -10,14 +11,38 @@ const pause_before_reply = 450ms
 // This runs again after every key or timer, so change the state only inside a handler, such as
 // `if ui.is_pressed(…)` or `if ui.every(…)`.
 pub fn show(edit state: App) {
+  title_bar(state)
   ui.canvas(height: :fixed(picture.height), (edit frame) => picture.draw(edit frame, scene(state)))
-  ui.label(state.notice, style: Style { bold: true })
-  ui.spacer()
-  ui.label("arrows move  Enter pick/put  Tab next  f facing  d door  u undo  q quit")
+  ui.column(padding: (1, 0), () => status_lines(state))
   handle_keys(edit state)
   if state.is_opponents_turn() and ui.after("reply {state.game.turns.size}", pause_before_reply) {
     state.let_opponent_move()
   }
+}
+
+fn title_bar(state: App) {
+  ui.row(padding: (2, 0), () => {
+    ui.label("THE FRIDGE DOOR SIEGE", style: Style { bold: true })
+    ui.spacer()
+    ui.label(commentary.score(state))
+  })
+}
+
+table tone_style(tone: Tone) -> Style {
+  :calm    => Style { bold: true }
+  :warning => Style { bold: true, color: :numbered(172) }
+  :good    => Style { bold: true, color: :green }
+  :bad     => Style { bold: true, color: :red }
+}
+
+fn status_lines(state: App) {
+  prompt = commentary.prompt(state)
+  ui.label(prompt.text, style: tone_style(prompt.tone))
+  ui.label(state.game.turns.last().map(turn => commentary.last_move(turn, state.player)) else " ")
+  is_over = state.game.outcome() is not none
+  ui.label(if is_over { " " } else { commentary.door(state.game.position) })
+  ui.label(if is_over { " " } else { commentary.under_cursor(state) })
+  ui.label("arrows  Enter pick/put  Tab next  d door  u undo  q quit", style: Style { dim: true })
 }
 
 fn scene(state: App) -> Scene {
@@ -26,6 +51,7 @@ fn scene(state: App) -> Scene {
     cursor: if state.game.outcome() is none { state.cursor } else { none },
     held: state.held,
     targets: state.targets(),
+    trail: state.game.turns.last().map(turn => commentary.trail(turn)) else [],
   }
 }
 

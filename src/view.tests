@@ -49,3 +49,9 @@ test "d shuts the door, and a second d doesn't open it" {
   var table = Table {}
   expect table.press("dd").contains("╪═╪") and table.state.game.turns.size == 1
 }
+
+test "the screen says what happened, and whose turn it is" {
+  var table = Table {}
+  expect table.press("").contains("Condiments (you) 7 : 7 Leftovers (Mild)")
+  expect table.press("d").contains(each("You slammed the door.", "The Leftovers are thinking"))
+}

@@ -1,0 +1,131 @@
+// The lines of text around the board. Each fits in a row as wide as the board.
+import ./app { App }
+import ./board { Army, Piece, Rank, Square }
+import ./game { Turn }
+import ./position { Outcome, Position }
+import ./shove
+
+pub table pattern_name(rank: Rank) -> Str {
+  :short  => "one step in any direction"
+  :medium => "one step diagonally"
+  :tall   => "one step up, down or sideways"
+}
+
+pub fn score(state: App) -> Text {
+  ours = state.game.position.board.count(state.player)
+  theirs = state.game.position.board.count(state.player.other())
+  "{state.player.title} (you) {ours} : {theirs} {state.player.other().title} ({state.level.title})"
+}
+
+table door_state(is_shut: Bool, just_moved: Bool) -> Str {
+  false | false => "The door is open. Shutting it makes facing pieces shove."
+  false | true  => "The door is open, and can't be shut this turn."
+  true  | false => "The door is shut (drawn unfolded). Pieces can cross, or it can be opened."
+  true  | true  => "The door is shut (drawn unfolded). Pieces can cross. It can't open this turn."
+}
+
+pub fn door(position: Position) -> Str { door_state(position.is_shut, position.door_just_moved) }
+
+pub fn last_move(turn: Turn, player: Army) -> Text {
+  who = if turn.before.turn == player { "You" } else { "They" }
+  match turn.move {
+    :swing if turn.before.is_shut => "{who} opened the door."
+    :swing => "{who} slammed the door. {damage(turn.before, player)}"
+    :step(from, to) => {
+      piece = turn.before.board.at(from) else panic("a step has a piece")
+      verb = if from.half == to.half { "moved" } else { "crossed with" }
+      "{who} {verb} the {piece.name()} from {from.name()} to {to.name()}."
+    }
+  }
+}
+
+fn damage(before: Position, player: Army) -> Text {
+  shoves = shove.shoves(before.board)
+  if shoves.is_empty() { return "Nothing budged." }
+  fallen = shoves.filter(each_shove => each_shove.to is none).map(each_shove => each_shove.piece)
+  ours = fallen.count(piece => piece.army == player)
+  match fallen {
+    [] => "It shoved {shoves.size.with_noun("piece", "pieces")}."
+    [piece] => "{owned_name(piece, player)} fell off its shelf!"
+    else => "Off the shelves: {ours} of yours and {fallen.size - ours} of theirs!"
+  }
+}
+
+fn owned_name(piece: Piece, player: Army) -> Text {
+  "{if piece.army == player { "Your" } else { "Their" }} {piece.name()}"
+}
+
+// The squares that a turn emptied or filled.
+pub fn trail(turn: Turn) -> List<Square> {
+  match turn.move {
+    :swing if turn.before.is_shut => []
+    :swing => shove.shoves(turn.before.board).map(each_shove => each_shove.to else each_shove.from)
+    :step(from, to) => [from, to]
+  }
+}
+
+pub type Tone = calm | warning | good | bad
+pub data Prompt { text: Text, tone: Tone = :calm }
+
+// What the player most needs to know now.
+pub fn prompt(state: App) -> Prompt {
+  if not state.notice.is_empty() { return Prompt { text: state.notice, tone: :warning } }
+  if state.game.outcome() is some(outcome) { return verdict(outcome, state.player) }
+  if state.is_opponents_turn() {
+    return Prompt { text: "The {state.player.other().title} are thinking…" }
+  }
+
+  if is_threatened(state.game.position) {
+    return Prompt { text: "Careful! They threaten to win on their next turn.", tone: :bad }
+  }
+
+  if state.held is not none {
+    return Prompt { text: "Choose a dot, or press Esc to put it back." }
+  }
+
+  Prompt { text: "Your turn. Get a piece to the butter on {state.player.other().dish().name()}." }
+}
+
+// Whether the other side could win at once, if the side to move left the board and the door alone.
+fn is_threatened(position: Position) -> Bool {
+  theirs = Position { ..position, turn: position.turn.other(), door_just_moved: false }
+  for move in theirs.moves() {
+    if theirs.after(move).outcome() is some(:won(winner, _)) and winner == theirs.turn {
+      return true
+    }
+  }
+
+  false
+}
+
+fn verdict(outcome: Outcome, player: Army) -> Prompt {
+  match outcome {
+    :won(winner, victory) if winner == player => Prompt {
+      text: match victory {
+        :butter => "You win! The butter is yours."
+        :last_standing => "You win! Their last piece is on the floor."
+        :boxed_in => "You win! They have no move left."
+      },
+      tone: :good,
+    }
+    :won(_, :butter) => Prompt { text: "You lose. They have your butter.", tone: :bad }
+    :won(_, :last_standing) => Prompt {
+      text: "You lose. Your last piece is on the floor.",
+      tone: :bad,
+    }
+    :won(_, :boxed_in) => Prompt { text: "You lose. You have no move left.", tone: :bad }
+    :drawn(:both_dishes) => Prompt { text: "A draw. That slam took both dishes." }
+    :drawn(:repetition) => Prompt { text: "A draw. This position has come up three times." }
+  }
+}
+
+pub fn under_cursor(state: App) -> Text {
+  at = state.cursor
+  piece = state.game.position.board.at(at) else {
+    if not at.is_dish() { return "{at.name()}: Empty, facing {at.facing().name()}." }
+    return "{at.name()}: {if at == state.player.dish() { "Your" } else { "Their" }} butter dish."
+  }
+
+  name = owned_name(piece, state.player)
+  "{at.name()}: {name}, height {piece.rank.height}. It moves {pattern_name(piece.rank)}."
+}

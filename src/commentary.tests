@@ -1,0 +1,53 @@
+import ./diagrams { board_of, square }
+import ./game { Game }
+
+fn slam_of(lines: [Str]) -> Turn {
+  Turn { before: Position { board: board_of(lines) }, move: :swing }
+}
+
+fn app_at(lines: [Str], player: Army = :condiments) -> App {
+  App.new(player, :mild, 1, Game.new(Position { board: board_of(lines) }))
+}
+
+test "a slam is reported with what it did" {
+  expect last_move(slam_of(["....S|s...."]), :condiments) == "You slammed the door. Nothing budged."
+  expect last_move(slam_of(["....M|ss..."]), :leftovers)
+    == "They slammed the door. It shoved 2 pieces."
+  expect last_move(slam_of(["M....|....s"]), :leftovers)
+    == "They slammed the door. Your dumpling fell off its shelf!"
+  expect last_move(slam_of(["M....|....s", ".S...|...t.", "T....|....m"]), :condiments)
+    == "You slammed the door. Off the shelves: 1 of yours and 2 of theirs!"
+}
+
+test "a step and a crossing are reported by their squares" {
+  before = Position { board: board_of(["....T|....."]), is_shut: true }
+  walk = Turn { before, move: :step(square("A1"), square("B1")) }
+  expect last_move(walk, :condiments) == "You moved the ketchup from A1 to B1."
+  expect trail(walk) == [square("A1"), square("B1")]
+  expect last_move(Turn { before, move: :step(square("A1"), square("a1")) }, :leftovers)
+    == "They crossed with the ketchup from A1 to a1."
+  expect last_move(Turn { before, move: :swing }, :leftovers) == "They opened the door."
+}
+
+test "the player is warned of a step or a slam that would win" {
+  expect prompt(app_at(["....S|.....", each(".s...|.....", ".m...|...t.")])).text
+    .starts_with("Careful!")
+  expect prompt(app_at(["....S|.....", "..s..|....."])).text
+    == "Your turn. Get a piece to the butter on e2."
+}
+
+test "the verdict is from the player's side" {
+  lines = ["....s|.....", ".....|....S"]
+  expect prompt(app_at(lines)) == Prompt { text: "You win! The butter is yours.", tone: :good }
+  expect prompt(app_at(lines, :leftovers))
+    == Prompt { text: "You lose. They have your butter.", tone: :bad }
+}
+
+test "the square under the cursor is described" {
+  var state = app_at([".....|s....", "...M.|....."])
+  expect under_cursor(state) == "B2: Your mustard, height 2. It moves one step diagonally."
+  state.point_at(square("e2"))
+  expect under_cursor(state) == "e2: Their butter dish."
+  state.point_at(square("e3"))
+  expect under_cursor(state) == "e3: Empty, facing E3."
+}
