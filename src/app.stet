@@ -15,6 +15,9 @@ pub type App {
 
   // The answer to the last command, such as why it was refused.
   pub readonly notice: Text = "",
+
+  // How many frames of the last move's slam have been shown, while it's being shown.
+  pub readonly slam_frame: Size? = none,
   rng: Rng,
 }
 
@@ -107,13 +110,22 @@ pub fn App.let_opponent_move(edit self) {
 fn App.play(edit self, move: Move) {
   proved require @game.outcome() is none and @game.position.allows(move)
 
+  @slam_frame = if move is :swing and not @game.position.is_shut { 0 } else { none }
   _ = @game.play(move)
   @put_back()
 }
 
+pub fn App.advance_slam(edit self, frame_count: Int) {
+  shown = @slam_frame else return
+  @slam_frame = if shown + 1 < frame_count { shown + 1 } else { none }
+}
+
+pub fn App.skip_slam(edit self) { @slam_frame = none }
+
 // Takes back the player's last move, and the reply to it.
 pub fn App.undo(edit self) {
   @put_back()
+  @skip_slam()
   last = @game.turns.find_last_where(turn => turn.before.turn == @player) else {
     @notice = "You have no move to take back."
     return

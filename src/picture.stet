@@ -2,7 +2,7 @@
 //
 // Every mark has its own shape as well as its own color, so the game can be played with NO_COLOR.
 import extra/tui { Color, Frame, Style }
-import ./board { Army, Half, Piece, Rank, Square, shelf_count, slot_count, squares }
+import ./board { Army, Board, Half, Rank, Square, shelf_count, slot_count, squares }
 import ./position { Position }
 import ./shove { Shove }
 
@@ -84,10 +84,7 @@ fn top_of(square: Square) -> Int { 1 + square.shelf * square_height }
 pub fn draw(edit frame: Frame, scene: Scene) {
   for half in Half.all { draw_half(edit frame, scene, half) }
   draw_hinge(edit frame, scene.position.is_shut)
-  for square in squares {
-    piece = scene.position.board.at(square) else continue
-    draw_piece(edit frame, scene, piece, square, left_of(square) + 2)
-  }
+  for square in squares { draw_piece(edit frame, scene, square, left_of(square) + 2) }
 
   if not scene.position.is_shut {
     for coming in shove.shoves(scene.position.board) { draw_warning(edit frame, scene, coming) }
@@ -98,6 +95,61 @@ pub fn draw(edit frame: Frame, scene: Scene) {
   if scene.cursor is some(cursor) {
     draw_corners(edit frame, scene, cursor, ["┏", "┓", "┗", "┛"], scene.light().ink)
     draw_corners(edit frame, scene, cursor.facing(), ["╭", "╮", "╰", "╯"], scene.light().faint)
+  }
+}
+
+// A slam is shown in frames. The door folds over the fridge, the pieces stand face to face in the
+// dark, and then they're shoved. These are the door's widths as it folds, in percent.
+const folding_widths = [90, 70, 40, 15, -15, -45, -75, -100, -100, -100]
+const frames_face_to_face = 12
+const frames_after_shoves = 12
+
+pub const slam_frames = folding_widths.size + frames_face_to_face + frames_after_shoves
+
+pub fn draw_slam(edit frame: Frame, before: Position, frame_number: Int) {
+  if folding_widths.get(frame_number) is some(percent) {
+    draw_folding(edit frame, Scene { position: before }, percent)
+  } else if frame_number < folding_widths.size + frames_face_to_face {
+    draw_face_to_face(edit frame, before.board)
+  } else {
+    draw_face_to_face(edit frame, shove.after_shutting(before.board))
+  }
+}
+
+fn draw_folding(edit frame: Frame, scene: Scene, percent: Int) {
+  draw_half(edit frame, scene, :fridge)
+  for square in squares.filter(each_square => each_square.half is :fridge) {
+    draw_piece(edit frame, scene, square, left_of(square) + 2)
+  }
+
+  reach = half_width * percent.abs() / 100
+  left = if percent > 0 { hinge - 2 - reach } else { hinge + 1 }
+  draw_box(edit frame, left, left + reach + 1)
+  enamel = Style { color: :numbered(scene.light().shelf), background: :numbered(255), bold: true }
+  for row in 1..bottom {
+    shows_shelf = percent > 0 and row % square_height == 0
+    frame.put(left + 1, row, (if shows_shelf { "▀" } else { " " }).repeat(reach), enamel)
+  }
+
+  if percent == -100 {
+    frame.put(left + reach / 2 - 3, bottom / 2, "S L A M !", Style { ..enamel, color: alarm })
+  }
+
+  // From the side, there's no room for the door's pieces, and from outside they can't be seen.
+  if percent < 40 { return }
+  for square in squares.filter(each_square => each_square.half is :door) {
+    from_hinge = (hinge - 1 - left_of(square) - square_width / 2) * percent / 100
+    draw_piece(edit frame, scene, square, hinge - 2 - from_hinge)
+  }
+}
+
+// Each square of the fridge shows its own piece, and the door's to the left of that.
+fn draw_face_to_face(edit frame: Frame, pieces: Board) {
+  scene = Scene { position: Position { board: pieces, is_shut: true } }
+  draw_half(edit frame, scene, :fridge)
+  for square in squares {
+    column = if square.half is :door { left_of(square.facing()) } else { left_of(square) + 3 }
+    draw_piece(edit frame, scene, square, column)
   }
 }
 
@@ -153,7 +205,8 @@ fn draw_square(edit frame: Frame, scene: Scene, square: Square) {
   }
 }
 
-fn draw_piece(edit frame: Frame, scene: Scene, piece: Piece, square: Square, column: Int) {
+fn draw_piece(edit frame: Frame, scene: Scene, square: Square, column: Int) {
+  piece = scene.position.board.at(square) else return
   color: Color = :numbered(piece_color(scene.light(), piece.army, piece.rank))
   style = Style { color, background: scene.background(square) }
   for row, line in sprite(piece.army, piece.rank) {

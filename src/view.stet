@@ -4,27 +4,53 @@ import extra/tui { Key, Style }
 import ./app { App }
 import ./commentary { Tone }
 import ./picture { Scene }
+import ./position { Position }
 
 // The opponent waits this long, so that its move is seen apart from the player's.
 const pause_before_reply = 450ms
+const frame_time = 45ms
 
 // This runs again after every key or timer, so change the state only inside a handler, such as
 // `if ui.is_pressed(…)` or `if ui.every(…)`.
 pub fn show(edit state: App) {
-  title_bar(state)
+  if state.slam_frame is some(frame_number) and state.game.turns.last() is some(turn) {
+    show_slam(turn.before, frame_number)
+    if ui.every("slam", frame_time) { state.advance_slam(picture.slam_frames) }
+
+    // A key cuts the slam short, and then does what it always does.
+    ui.intercept_keys(_ => {
+      state.skip_slam()
+      false
+    })
+  } else {
+    show_position(edit state)
+  }
+
+  handle_keys(edit state)
+}
+
+fn show_slam(before: Position, frame_number: Int) {
+  title_bar("")
+  ui.canvas(
+    height: :fixed(picture.height),
+    (edit frame) => picture.draw_slam(edit frame, before, frame_number),
+  )
+}
+
+fn show_position(edit state: App) {
+  title_bar(commentary.score(state))
   ui.canvas(height: :fixed(picture.height), (edit frame) => picture.draw(edit frame, scene(state)))
   ui.column(padding: (1, 0), () => status_lines(state))
-  handle_keys(edit state)
   if state.is_opponents_turn() and ui.after("reply {state.game.turns.size}", pause_before_reply) {
     state.let_opponent_move()
   }
 }
 
-fn title_bar(state: App) {
+fn title_bar(score: Str) {
   ui.row(padding: (2, 0), () => {
     ui.label("THE FRIDGE DOOR SIEGE", style: Style { bold: true })
     ui.spacer()
-    ui.label(commentary.score(state))
+    ui.label(score)
   })
 }
 

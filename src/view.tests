@@ -53,5 +53,22 @@ test "d shuts the door, and a second d doesn't open it" {
 test "the screen says what happened, and whose turn it is" {
   var table = Table {}
   expect table.press("").contains("Condiments (you) 7 : 7 Leftovers (Mild)")
-  expect table.press("d").contains(each("You slammed the door.", "The Leftovers are thinking"))
+  _ = table.press("d")
+  expect table.press("x").contains(each("You slammed the door.", "The Leftovers are thinking"))
+}
+
+test "a slam is played out before the opponent replies" {
+  var table = Table {}, screens = Set<Text>()
+  screens.add(table.press("d"))
+  for _ in 0..picture.slam_frames { screens.add(table.wait(frame_time)) }
+  expect screens.any(screen => screen.contains("S L A M !"))
+  expect screens.any(screen => screen.contains("▟1▙▜1▛"))
+  expect table.state.slam_frame is none and table.state.game.turns.size == 1
+  _ = table.wait(pause_before_reply)
+  expect table.state.game.turns.size == 2
+}
+
+test "a key during a slam skips it, and still counts" {
+  var table = Table {}
+  expect table.press("dj").contains("B3: Your soy sachet")
 }
