@@ -6,8 +6,7 @@ import io
 import screen_io { ScreenIo }
 import terminal
 import extra/term_ui as ui
-import ./app { App }
-import ./view
+import ./pages { Pages }
 
 // The Fridge Door Siege, a game against the computer.
 data Options is cli.Cli {}
@@ -16,10 +15,10 @@ data Options is cli.Cli {}
 const time_to_stop = 5s
 
 // Takes over the terminal, runs the view until it ends, and then puts the terminal back.
-fn run_on_screen(edit app: App) -> ui.Ending {
+fn run_on_screen(edit state: Pages) -> ui.Ending {
   (ending, received) = terminal.full_screen(time_to_stop, screen => with ScreenIo = screen.io() {
-    ui.run(edit app, (edit draft, edit provider) => with ui.View = edit provider {
-      view.show(edit draft)
+    ui.run(edit state, (edit draft, edit provider) => with ui.View = edit provider {
+      pages.show(edit draft)
     })
   })
 
@@ -30,8 +29,8 @@ fn run_on_screen(edit app: App) -> ui.Ending {
 
 fn main() -> u8 {
   _ = cli.read<Options>("fridge-siege") catch e { return cli.report(e) }
-  var app = App.new(:condiments, :tangy, Random.bytes(8).load_le64(0))
-  ending = run_on_screen(edit app) catch e {
+  var state = Pages.new(Random.bytes(8).load_le64(0))
+  ending = run_on_screen(edit state) catch e {
     return io.report(1, "fridge-siege: can't use the terminal: {e}")
   }
 

@@ -2,7 +2,7 @@
 //
 // Every mark has its own shape as well as its own color, so the game can be played with NO_COLOR.
 import extra/tui { Color, Frame, Style }
-import ./board { Army, Board, Half, Rank, Square, shelf_count, slot_count, squares }
+import ./board { Army, Board, Half, Piece, Rank, Square, shelf_count, slot_count, squares }
 import ./position { Position }
 import ./shove { Shove }
 
@@ -153,6 +153,26 @@ fn draw_face_to_face(edit frame: Frame, pieces: Board) {
   }
 }
 
+pub const lineup_size = (Rank.all.size * square_width, square_height)
+
+// One piece of each rank, on a shelf by themselves.
+pub fn draw_lineup(edit frame: Frame, army: Army) {
+  shelf = Style { color: :numbered(Light.on.shelf), background: :numbered(Light.on.plain) }
+  for row in 0..square_height {
+    frame.put(0, row, (if row == piece_rows { "▀" } else { " " }).repeat(frame.columns), shelf)
+  }
+
+  for slot, rank in Rank.all {
+    draw_sprite(
+      edit frame,
+      Piece { army, rank },
+      (slot * square_width + 2, 0),
+      :on,
+      shelf.background,
+    )
+  }
+}
+
 fn draw_half(edit frame: Frame, scene: Scene, half: Half) {
   left = if half is :door { hinge - half_width - 2 } else { hinge + 1 }
   draw_box(edit frame, left, left + half_width + 1)
@@ -207,14 +227,21 @@ fn draw_square(edit frame: Frame, scene: Scene, square: Square) {
 
 fn draw_piece(edit frame: Frame, scene: Scene, square: Square, column: Int) {
   piece = scene.position.board.at(square) else return
-  color: Color = :numbered(piece_color(scene.light(), piece.army, piece.rank))
-  style = Style { color, background: scene.background(square) }
-  for row, line in sprite(piece.army, piece.rank) {
-    frame.put(column, top_of(square) + row, line, style)
-  }
+  draw_sprite(edit frame, piece, (column, top_of(square)), scene.light(), scene.background(square))
+}
 
+fn draw_sprite(
+  edit frame: Frame,
+  piece: Piece,
+  corner: (Int, Int),
+  light: Light,
+  background: Color,
+) {
+  (left, top) = corner
+  style = Style { color: :numbered(piece_color(light, piece.army, piece.rank)), background }
+  for row, line in sprite(piece.army, piece.rank) { frame.put(left, top + row, line, style) }
   label = Style { ..style, reverse: true, bold: true }
-  frame.put(column + 1, top_of(square) + piece_rows - 1, "{piece.rank.height}", label)
+  frame.put(left + 1, top + piece_rows - 1, "{piece.rank.height}", label)
 }
 
 // Shows, behind a piece, what shutting the door now would do to it.

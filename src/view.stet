@@ -6,6 +6,9 @@ import ./commentary { Tone }
 import ./picture { Scene }
 import ./position { Position }
 
+// The title, the board and the status lines.
+pub const height = 1 + picture.height + 5
+
 // The opponent waits this long, so that its move is seen apart from the player's.
 const pause_before_reply = 450ms
 const frame_time = 45ms
@@ -68,7 +71,10 @@ fn status_lines(state: App) {
   is_over = state.game.outcome() is not none
   ui.label(if is_over { " " } else { commentary.door(state.game.position) })
   ui.label(if is_over { " " } else { commentary.under_cursor(state) })
-  ui.label("arrows  Enter pick/put  Tab next  d door  u undo  q quit", style: Style { dim: true })
+  ui.label(
+    "arrows  Enter pick/put  Tab next  d door  u undo  n new game  ? rules  q quit",
+    style: Style { dim: true },
+  )
 }
 
 fn scene(state: App) -> Scene {
@@ -96,5 +102,4 @@ fn handle_keys(edit state: App) {
   if ui.is_pressed(:char('f')) { state.point_at(state.cursor.facing()) }
   if ui.is_pressed(:char('d')) { state.swing_door() }
   if ui.is_pressed(:char('u')) { state.undo() }
-  if ui.is_pressed(:char('q')) { ui.quit() }
 }

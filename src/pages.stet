@@ -1,0 +1,59 @@
+// Which page is on the screen, and the keys that lead from one to another.
+import random { Rng }
+import extra/term_ui as ui
+import ./app { App }
+import ./menu { Choices }
+import ./picture
+import ./view
+
+const rules: Str = embed "rules.txt"
+
+pub type Pages {
+  choices: Choices = Choices {},
+
+  // The game is kept while the menu is open, so that a stray n doesn't lose it.
+  current: App? = none,
+  shows_menu: Bool = true,
+  shows_rules: Bool = false,
+  rng: Rng,
+}
+
+pub fn Pages.new(seed: u64) -> Pages { Pages { rng: random.new(seed) } }
+
+pub fn show(edit pages: Pages) {
+  ui.with_size((columns, rows) => {
+    if columns < picture.width or rows < view.height {
+      ui.text("Make the terminal at least {picture.width} by {view.height}, or press q to quit.")
+      return
+    }
+
+    ui.row(() => {
+      ui.spacer()
+      ui.column(width: :fixed(picture.width), () => show_page(edit pages))
+      ui.spacer()
+    })
+  })
+
+  if ui.is_pressed(:char('q')) { ui.quit() }
+}
+
+fn show_page(edit pages: Pages) {
+  if pages.shows_rules {
+    ui.text(rules.trim_end())
+    if ui.is_pressed(:escape) { pages.shows_rules = false }
+  } else if not pages.shows_menu and edit pages.current is some(state) {
+    view.show(edit state)
+    if ui.is_pressed(:char('n')) { pages.shows_menu = true }
+  } else {
+    menu.show(edit pages.choices, can_resume: pages.current is not none)
+    if ui.is_pressed(:enter) or ui.is_pressed(:char(' ')) { pages.start_game() }
+    if pages.current is not none and ui.is_pressed(:escape) { pages.shows_menu = false }
+  }
+
+  if ui.is_pressed(:char('?')) { pages.shows_rules = not pages.shows_rules }
+}
+
+fn Pages.start_game(edit self) {
+  @current = App.new(@choices.army, @choices.level, @rng.next())
+  @shows_menu = false
+}
