@@ -37,6 +37,8 @@ pub fn Game.would_draw_by_repeating(self, position: Position) -> Bool {
 }
 
 pub fn Game.outcome(self) -> Outcome? {
+  claim if @position.outcome() is not none { result == @position.outcome() }
+
   if @position.outcome() is some(ending) { return ending }
   if @would_draw_by_repeating(@position) { :drawn(:repetition) } else { none }
 }

@@ -72,6 +72,7 @@ pub fn Position.allows(self, move: Move) -> Bool { @refusal(move) is none }
 // Every move that's allowed, with the door's first.
 pub fn Position.moves(self) -> List<Move> {
   claim every move in result { @allows(move) }
+  claim result.has(:swing) == not @door_just_moved
 
   var found = List<Move>()
   if @allows(:swing) { found.push(:swing) }

@@ -72,6 +72,14 @@ pub fn shoved(shelf: Shelf, facing: Shelf) -> Shelf {
     }
   }
 
+  // Whatever the rule is, a slam mustn't breed pieces, or harm a shelf on which nobody is
+  // outmatched.
+  claim every kind: Piece {
+    result.count(piece => piece == kind) <= shelf.count(piece => piece == kind)
+  }
+
+  claim if every slot in 0..slot_count { force(shelf[slot], facing[slot]) == 0 } { result == shelf }
+
   landing = landings(shelf, facing)
   var after = empty_shelf
   for slot in 0..slot_count {
