@@ -1,5 +1,8 @@
 // A Session runs the view with no terminal.
+import random
+import ./board { Army, Square }
 import ./diagrams { square }
+import ./opponent
 
 const up = "\x1b[A"
 const down = "\x1b[B"
@@ -71,4 +74,40 @@ test "a slam is played out before the opponent replies" {
 test "a key during a slam skips it, and still counts" {
   var table = Table {}
   expect table.press("dj").contains("B3: Your soy sachet")
+}
+
+fn screen_column(at: Square) -> Int {
+  if at.half is :door { -1 - at.slot } else { at.slot }
+}
+
+fn keys_between(from: Square, to: Square) -> Text {
+  across = screen_column(to) - screen_column(from)
+  shelves = to.shelf - from.shelf
+  "l".repeat(max(across, 0))
+    + "h".repeat(max(-across, 0))
+    + "j".repeat(max(shelves, 0))
+    + "k".repeat(max(-shelves, 0))
+}
+
+test "a good player wins a whole game by keys, with either army" {
+  set_time_limit(120s)
+  var table = Table { state: App.new(each(Army.all), :mild, 1) }, rng = random.new(1)
+  _ = table.press("")
+  while table.state.game.outcome() is none {
+    if table.state.is_players_turn() {
+      keys = match opponent.choose(table.state.game, :tangy, edit rng) else panic("it has a move") {
+        :swing => Text("d")
+        :step(from, to) => "{keys_between(table.state.cursor, from)}\r{keys_between(from, to)}\r"
+      }
+
+      _ = table.press(keys)
+      expect not table.state.is_players_turn()
+    } else {
+      _ = table.press("x")  // This skips a slam.
+      _ = table.wait(pause_before_reply)
+      expect not table.state.is_opponents_turn()
+    }
+  }
+
+  expect table.press("x").contains("You win!")
 }

@@ -1,6 +1,6 @@
 // Types into the built program, PROGRAM, on a terminal of its own, and checks what it draws.
 //
-// Keep this to starting, a key or two and quitting. Test whole screens with a ui.Session.
+// Whole screens and whole games are tested with a ui.Session, in src/.
 import exec
 import net
 import settings
@@ -33,6 +33,11 @@ fn main() {
   wait_for(terminal, edit screen, "BUTTER")
   terminal.add("d".bytes)
   wait_for(terminal, edit screen, "╪═╪")
+
+  // The slowest thing that the program does is the strongest level's search.
+  terminal.add("naoo\r".bytes)
+  wait_for(terminal, edit screen, "Condiments (Fiery)")
+  wait_for(terminal, edit screen, "Your turn.")
   terminal.add("q".bytes)
 
   // Read to the end, since it can't end while the terminal's buffer is full.
