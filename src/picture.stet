@@ -20,6 +20,7 @@ pub const height = bottom + 1
 
 pub data Scene {
   position: Position,
+  is_over: Bool = false,
   cursor: Square? = none,
   held: Square? = none,
   targets: List<Square> = [],
@@ -86,7 +87,7 @@ pub fn draw(edit frame: Frame, scene: Scene) {
   draw_hinge(edit frame, scene.position.is_shut)
   for square in squares { draw_piece(edit frame, scene, square, left_of(square) + 2) }
 
-  if not scene.position.is_shut {
+  if not scene.position.is_shut and not scene.is_over {
     for coming in shove.shoves(scene.position.board) { draw_warning(edit frame, scene, coming) }
   }
 

@@ -23,6 +23,7 @@ test "an open door warns of each shove, and a shut one is bridged" {
   position = Position { board: board_of(["....T|s....", "...M.|.t...", "M....|....s"]) }
   open = drawn(Scene { position })
   expect open.contains(each("▜1▛»", "‹█2█", "▜1▛✗")) and not open.contains("═")
+  expect not drawn(Scene { position, is_over: true }).contains("✗")
   shut = drawn(Scene { position: Position { ..position, is_shut: true } })
   expect shut.count("╪═╪") == shelf_count and not shut.contains("✗")
 }

@@ -78,9 +78,11 @@ fn status_lines(state: App) {
 }
 
 fn scene(state: App) -> Scene {
+  is_over = state.game.outcome() is not none
   Scene {
     position: state.game.position,
-    cursor: if state.game.outcome() is none { state.cursor } else { none },
+    is_over,
+    cursor: if is_over { none } else { state.cursor },
     held: state.held,
     targets: state.targets(),
     trail: state.game.turns.last().map(turn => commentary.trail(turn)) else [],
