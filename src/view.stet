@@ -44,7 +44,7 @@ fn show_position(edit state: App) {
   title_bar(commentary.score(state))
   ui.canvas(height: :fixed(picture.height), (edit frame) => picture.draw(edit frame, scene(state)))
   ui.column(padding: (1, 0), () => status_lines(state))
-  if state.is_opponents_turn() and ui.after("reply {state.game.turns.size}", pause_before_reply) {
+  if state.is_opponents_turn() and ui.every("reply", pause_before_reply) {
     state.let_opponent_move()
   }
 }

@@ -111,3 +111,12 @@ test "a good player wins a whole game by keys, with either army" {
 
   expect table.press("x").contains("You win!")
 }
+
+test "the opponent replies to a move that was typed ahead, after an undo" {
+  var table = Table {}
+  _ = table.press("\rl\r")
+  table.session.advance(pause_before_reply)
+  _ = table.press("uh\rl\r")
+  _ = table.wait(pause_before_reply)
+  expect table.state.game.turns.size == 2
+}
