@@ -19,3 +19,15 @@ SPEC.md is a brief, so these were decided here. README.md has the rules that cam
 5. A piece moves only on its owner's turn and by its pattern, and crosses only while the door is
    shut. The opponent plays by the same rules.
 6. Reaching the other side's butter dish ends the game, and nothing is played after that.
+
+## Other rules that a player would notice
+- A piece may stand on its own dish to guard it.
+- Pieces still move by their patterns while the door is shut. Nobody is shoved again until it has
+  been opened and shut.
+- A repeated position has the same pieces, side to move and door, and the door is equally free to move.
+- Undo also takes back the opponent's reply, and works after the game has ended.
+- The menu keeps the current game until another starts. Nothing is saved on quitting.
+- The warning of a threat looks only one turn ahead.
+- Any key cuts a slam's animation short, and still does its usual job.
+- Keys wait while the opponent searches, which takes Fiery up to about a second.
+- A terminal that's too small pauses the game.
