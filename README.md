@@ -31,7 +31,7 @@ With no pieces or no move, you lose. If a position comes up three times, or one 
 dishes, it's a draw.
 
 A tip: nothing is taller than the piece that guards the dish, but it can be rammed. Get a short piece
-in front of it, and shove that.
+in front of it, and shove that onto the dish with a piece of height 2.
 
 ## Keys
 | Key | What it does |
@@ -58,7 +58,7 @@ in front of it, and shove that.
 - Whenever the search returns in an unfinished game, it gives a legal move.
 
 ## What's only tested
-The other endings, where the dishes and the pieces start, that the search considers every move and
+The other endings, where the pieces start, that the search considers every move and
 plays well, the warnings, the screen and the keys. Slams are also compared with a separate model, on
 generated boards and in random games. Indexes and arithmetic that the compiler can't prove safe are
 checked at run time.

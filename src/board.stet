@@ -117,6 +117,8 @@ pub fn Board.start() -> Board {
 pub fn Board.shelf(self, half: Half, shelf: ShelfNumber) -> Shelf { @halves[Int(half)][shelf] }
 
 pub fn Board.at(self, square: Square) -> Piece? {
+  claim result == @shelf(square.half, square.shelf)[square.slot]
+
   @halves[Int(square.half)][square.shelf][square.slot]
 }
 

@@ -1,5 +1,5 @@
 // A position, the moves that it allows, and what they do.
-import ./board { Army, Board, Rank, ShelfNumber, Slot, Square, squares }
+import ./board { Army, Board, Half, Rank, Square, squares }
 import ./shove
 
 pub type Move = swing | step(from: Square, to: Square)
@@ -33,9 +33,6 @@ pub fn is_in_pattern(rank: Rank, shelves: Int, slots: Int) -> Bool {
 }
 
 pub fn Position.refusal(self, move: Move) -> Refusal? {
-  claim if move is :swing { (result is none) == not @door_just_moved }
-  claim if move is :step(from, to) { (result is none) == @allows_step(from, to) }
-
   :step(from, to) = move else return if @door_just_moved { :door_just_moved } else { none }
   piece = @board.at(from) else return :not_yours
   if piece.army != @turn { return :not_yours }
@@ -67,7 +64,12 @@ pub spec fn Position.allows_step(self, from: Square, to: Square) -> Bool {
   piece.army == @turn and can_reach and @board.at(to) is none
 }
 
-pub fn Position.allows(self, move: Move) -> Bool { @refusal(move) is none }
+pub fn Position.allows(self, move: Move) -> Bool {
+  claim if move is :swing { result == not @door_just_moved }
+  claim if move is :step(from, to) { result == @allows_step(from, to) }
+
+  @refusal(move) is none
+}
 
 // Every move that's allowed, with the door's first.
 pub fn Position.moves(self) -> List<Move> {
@@ -130,7 +132,15 @@ pub type Outcome = won(Army, Victory) | drawn(Draw)
 pub type Victory = butter | last_standing | boxed_in
 pub type Draw = both_dishes | repetition
 
-pub fn Position.has_butter(self, army: Army) -> Bool { @board.holds(army.other().dish(), army) }
+pub fn Position.has_butter(self, army: Army) -> Bool {
+  claim result == any half: Half {
+    half != army.home
+      and @board.at(Square { half, shelf: 1, slot: 4 }) is some(piece)
+      and piece.army == army
+  }
+
+  @board.holds(army.other().dish(), army)
+}
 
 // How the game has ended, if it has. Only a Game can see a repetition.
 pub fn Position.outcome(self) -> Outcome? {
