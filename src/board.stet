@@ -60,6 +60,10 @@ fn list_squares() -> List<Square> {
   found
 }
 
+pub proof fn every_square_is_listed() {
+  claim every square: Square { squares.has(square) }
+}
+
 // The square's place in `squares`.
 pub fn Square.index(self) -> Int { (Int(@half) * shelf_count + @shelf) * slot_count + @slot }
 

@@ -75,21 +75,42 @@ pub fn Position.allows(self, move: Move) -> Bool {
 pub fn Position.moves(self) -> List<Move> {
   claim every move in result { @allows(move) }
   claim result.has(:swing) == not @door_just_moved
+  claim every move: Move {
+    if @allows(move) { result.has(move) }
+  }
 
   var found = List<Move>()
   if @allows(:swing) { found.push(:swing) }
-  for from in squares {
-    if not @board.holds(from, @turn) { continue }
-    if @allows(:step(from, from.facing())) { found.push(:step(from, from.facing())) }
-    for shelves in -1..=1 {
-      for slots in -1..=1 {
-        to = from.offset(shelves, slots) else continue
-        if @allows(:step(from, to)) { found.push(:step(from, to)) }
-      }
-    }
+  for at, from in squares {
+    invariant every done in squares[..at] { @lists_steps_from(done, found) }
+
+    if @board.holds(from, @turn) { @add_steps_from(from, edit found) }
   }
 
+  proof board.every_square_is_listed()
   found
+}
+
+spec fn Position.lists_steps_from(self, from: Square, moves: [Move]) -> Bool {
+  every to: Square {
+    if @allows_step(from, to) { moves.has(:step(from, to)) }
+  }
+}
+
+fn Position.add_steps_from(self, from: Square, edit found: List<Move>) {
+  claim @lists_steps_from(from, found)
+  claim every move in old found { found.has(move) }
+  claim every move in found {
+    (old found).has(move) or move is :step(_, _) and @allows(move)
+  }
+
+  if @allows(:step(from, from.facing())) { found.push(:step(from, from.facing())) }
+  for shelves in -1..=1 {
+    for slots in -1..=1 {
+      to = from.offset(shelves, slots) else continue
+      if @allows(:step(from, to)) { found.push(:step(from, to)) }
+    }
+  }
 }
 
 pub fn Position.after(self, move: Move) -> Position {
