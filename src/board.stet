@@ -20,6 +20,8 @@ pub table Army | title: Str   | home: Half {
 }
 
 pub fn Army.other(self) -> Army {
+  claim result != self
+
   if self is :condiments { :leftovers } else { :condiments }
 }
 
@@ -132,6 +134,10 @@ pub fn Board.put(edit self, square: Square, piece: Piece?) {
 
 pub fn Board.holds(self, square: Square, army: Army) -> Bool {
   @at(square) is some(piece) and piece.army == army
+}
+
+pub spec fn Board.has_pieces(self, army: Army) -> Bool {
+  any square: Square { @at(square) is some(piece) and piece.army == army }
 }
 
 pub fn Board.count(self, army: Army) -> Int { squares.count(square => @holds(square, army)) }

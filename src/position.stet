@@ -163,6 +163,10 @@ pub fn Position.has_butter(self, army: Army) -> Bool {
   @board.holds(army.other().dish(), army)
 }
 
+pub spec fn Position.has_move(self) -> Bool {
+  any move: Move { @allows(move) }
+}
+
 // How the game has ended, if it has. Only a Game can see a repetition.
 pub fn Position.outcome(self) -> Outcome? {
   claim every army: Army {
@@ -170,7 +174,30 @@ pub fn Position.outcome(self) -> Outcome? {
   }
 
   claim if @has_butter(:condiments) and @has_butter(:leftovers) { result == :drawn(:both_dishes) }
+  claim if result is some(:drawn(draw)) {
+    draw is :both_dishes and @has_butter(:condiments) and @has_butter(:leftovers)
+  }
 
+  // A side with no pieces loses, and then a side with no move. No slam empties the whole board, so
+  // it doesn't matter who would win on an empty one.
+  spec dishes_are_safe = not @has_butter(:condiments) and not @has_butter(:leftovers)
+  spec both_have_pieces = @board.has_pieces(:condiments) and @board.has_pieces(:leftovers)
+  claim every army: Army {
+    if @board.has_pieces(army) or @board.has_pieces(army.other()) {
+      (result == :won(army, :last_standing))
+        == (dishes_are_safe and not @board.has_pieces(army.other()))
+    }
+  }
+
+  claim every army: Army {
+    (result == :won(army, :boxed_in))
+      == (dishes_are_safe and both_have_pieces and army != @turn and not @has_move())
+  }
+
+  // Otherwise the game goes on, so nobody is left with a turn that they can't take.
+  claim (result is none) == (dishes_are_safe and both_have_pieces and @has_move())
+
+  proof board.every_square_is_listed()
   if Army.all.all(army => @has_butter(army)) { return :drawn(:both_dishes) }
   if Army.all.first_where(army => @has_butter(army)) is some(army) { return :won(army, :butter) }
   for army in Army.all {

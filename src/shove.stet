@@ -42,6 +42,9 @@ pub fn landings(shelf: Shelf, facing: Shelf) -> [Int; slot_count] {
     }
   }
 
+  // The warnings have marks for one slot and for two, and none for more.
+  claim every slot in 0..slot_count { result[slot] <= slot + 2 }
+
   // A piece stays put unless a taller one meets it, or one from in front runs into it.
   claim every slot in 0..slot_count {
     result[slot] == slot
@@ -87,6 +90,13 @@ pub fn shoved(shelf: Shelf, facing: Shelf) -> Shelf {
   }
 
   after
+}
+
+// Of two shelves that meet, the piece that's nearest the hinge stays, or the taller of two does. So
+// no slam leaves both armies with nothing.
+pub proof fn a_slam_spares_somebody(door: Shelf, fridge: Shelf) {
+  require door != empty_shelf or fridge != empty_shelf
+  claim shoved(door, fridge) != empty_shelf or shoved(fridge, door) != empty_shelf
 }
 
 pub fn after_shutting(before: Board) -> Board {
