@@ -17,6 +17,9 @@ pub type Game { pub readonly position: Position, pub readonly turns: List<Turn> 
     turn.before.allows(turn.move) and turn.before.outcome() is none
   }
 
+  // Nor was any played after a draw by repetition.
+  claim every position: Position { @turns.count(turn => turn.before == position) <= 2 }
+
   // Each position comes from the move before it.
   claim every i in 1..@turns.size { @turns[i - 1].leads_to(@turns[i].before) }
   claim if @turns.last() is some(turn) { turn.leads_to(@position) }
@@ -27,8 +30,19 @@ fn Turn.leads_to(self, next: Position) -> Bool {
 
 pub fn Game.new(start: Position = Position {}) -> Game { Game { position: start, turns: [] } }
 
+// What has to match for a position to count as repeated. It's spelled out, so that a field that's
+// added to Position can't change the rule unnoticed.
+pub spec fn is_repeat(a: Position, b: Position) -> Bool {
+  a.board == b.board
+    and a.turn == b.turn
+    and a.is_shut == b.is_shut
+    and a.door_just_moved == b.door_just_moved
+}
+
 // How many earlier turns began from this position.
 pub fn Game.times_seen(self, position: Position) -> Int {
+  claim result == @turns.count(turn => is_repeat(turn.before, position))
+
   @turns.count(turn => turn.before == position)
 }
 
@@ -38,6 +52,12 @@ pub fn Game.would_draw_by_repeating(self, position: Position) -> Bool {
 
 pub fn Game.outcome(self) -> Outcome? {
   claim if @position.outcome() is not none { result == @position.outcome() }
+
+  // Otherwise it's a draw the third time that a position comes up, and until then the game goes on.
+  claim if @position.outcome() is none {
+    earlier = @turns.count(turn => is_repeat(turn.before, @position))
+    result == if earlier >= 2 { :drawn(:repetition) } else { none }
+  }
 
   if @position.outcome() is some(ending) { return ending }
   if @would_draw_by_repeating(@position) { :drawn(:repetition) } else { none }

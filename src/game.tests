@@ -29,6 +29,34 @@ test "the third time that a position comes up is a draw" {
   expect not game.play(:swing)
 }
 
+test "a board that comes back with the other side to move is a new position" {
+  // The sachet takes three steps to get home, and the dumpling takes two.
+  var game = Game.new(Position { board: board_of(["....S|s...."]) })
+  for move in [
+    step("A1", "B1"),
+    step("a1", "b1"),
+    step("B1", "A2"),
+    step("b1", "a1"),
+    step("A2", "A1"),
+    step("a1", "b1"),
+    step("A1", "B1"),
+    step("b1", "a1"),
+    step("B1", "A1"),
+  ] {
+    expect game.play(move)
+  }
+
+  expect game.turns.count(turn => turn.before.board == game.position.board) == 2
+  expect game.times_seen(game.position) == 1 and game.outcome() is none
+}
+
+test "a board that comes back with the door in another state is a new position" {
+  var game = Game.new()
+  expect game.play(step("B1", "A1"))
+  expect game.times_seen(Position {}) == 1
+  expect game.times_seen(each(Position { is_shut: true }, Position { door_just_moved: true })) == 0
+}
+
 test "undo goes back one turn, and stops at the start" {
   var game = Game.new()
   expect game.play(:swing)
