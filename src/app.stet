@@ -124,6 +124,16 @@ pub fn App.skip_slam(edit self) { @slam_frame = none }
 
 // Takes back the player's last move, and the reply to it.
 pub fn App.undo(edit self) {
+  spec turns = old @game.turns
+  claim if turns.find_last_where(turn => turn.before.turn == @player) is some(kept) {
+    @game.turns == turns[..kept] and @game.position == turns[kept].before
+  } else {
+    identical(@game, old @game)
+  }
+
+  // However the game stood, a player who has ever moved gets to move again.
+  claim if turns.any(turn => turn.before.turn == @player) { @is_players_turn() }
+
   @put_back()
   @skip_slam()
   last = @game.turns.find_last_where(turn => turn.before.turn == @player) else {
@@ -131,5 +141,10 @@ pub fn App.undo(edit self) {
     return
   }
 
-  while @game.turns.size > last { @game.undo() }
+  while @game.turns.size > last {
+    invariant last <= @game.turns.size <= turns.size and @game.turns == turns[..@game.turns.size]
+    invariant @game.turns.size == turns.size or @game.position == turns[@game.turns.size].before
+
+    @game.undo()
+  }
 }

@@ -80,5 +80,20 @@ pub fn Game.play(edit self, move: Move) -> Bool {
 
 // Takes back the last turn, if there is one.
 pub fn Game.undo(edit self) {
+  claim if (old @turns).last() is some(turn) {
+    @turns == (old @turns)[..(old @turns).size - 1] and @position == turn.before
+  } else {
+    identical(self, old self)
+  }
+
   if @turns.pop() is some(turn) { @position = turn.before }
+}
+
+// Nothing calls this. It's a function because a claim can't make calls that edit a game.
+pub fn undo_gives_back_the_game(earlier: Game, move: Move) -> Bool {
+  claim result
+
+  var game = earlier
+  if game.play(move) { game.undo() }
+  game == earlier
 }
