@@ -2,7 +2,7 @@
 // This module knows nothing about the screen.
 import random { Rng }
 import ./board { Army, Square, slot_count, squares }
-import ./game { Game }
+import ./game { Game, Turn }
 import ./opponent { Level }
 import ./position { Move }
 
@@ -20,6 +20,29 @@ pub type App {
   pub readonly slam_frame: Size? = none,
   rng: Rng,
 }
+  // The player holds only a piece of their own, and only on their turn.
+  claim if @held is some(square) {
+    @game.position.turn == @player and @game.position.board.holds(square, @player)
+  }
+
+  // A slam is shown only if the last move shut the door.
+  claim if @slam_frame is not none {
+    @game.turns.last() is some(turn) and turn.move is :swing and not turn.before.is_shut
+  }
+
+// Whether `after` is `before` with just this move added.
+spec fn is_one_move_on(before: Game, move: Move, after: Game) -> Bool {
+  after.turns == before.turns + [Turn { before: before.position, move }]
+}
+
+// Whether the move was played if it was the player's to make, and otherwise nothing was.
+spec fn obeys(player: Army, move: Move, before: Game, after: Game) -> Bool {
+  if before.outcome() is none and before.position.turn == player and before.position.allows(move) {
+    is_one_move_on(before, move, after)
+  } else {
+    identical(after, before)
+  }
+}
 
 pub fn App.new(player: Army, level: Level, seed: u64, take game: Game = Game.new()) -> App {
   cursor = Square { half: player.home, shelf: 1, slot: 1 }
@@ -31,6 +54,8 @@ pub fn App.is_players_turn(self) -> Bool {
 }
 
 pub fn App.is_opponents_turn(self) -> Bool {
+  claim result == (@game.outcome() is none and not @is_players_turn())
+
   @game.outcome() is none and @game.position.turn != @player
 }
 
@@ -69,6 +94,12 @@ pub fn App.targets(self) -> List<Square> {
 
 // Picks up the piece under the cursor, or puts the held one down there.
 pub fn App.select(edit self) {
+  claim if old @held is some(from) {
+    obeys(@player, :step(from, old @cursor), old @game, @game)
+  } else {
+    identical(@game, old @game)
+  }
+
   if not @is_players_turn() { return }
   if @held == @cursor {
     @put_back()
@@ -85,11 +116,16 @@ pub fn App.put_back(edit self) {
   @notice.clear()
 }
 
-pub fn App.swing_door(edit self) { @attempt(:swing) }
+pub fn App.swing_door(edit self) {
+  claim obeys(@player, :swing, old @game, @game)
+
+  @attempt(:swing)
+}
 
 fn App.attempt(edit self, move: Move) {
   // The player never moves for the opponent.
   claim if (old @game).position.turn != @player { identical(@game, old @game) }
+  claim obeys(@player, move, old @game, @game)
 
   if not @is_players_turn() { return }
   if @game.position.refusal(move) is some(refusal) {
@@ -103,6 +139,13 @@ pub fn App.let_opponent_move(edit self) {
   // The opponent never moves for the player.
   claim if (old @game).position.turn == @player { identical(@game, old @game) }
 
+  // On its own turn, it makes one move, and neither passes nor moves twice.
+  claim if (old self).is_opponents_turn() {
+    @game.turns.last() is some(turn) and is_one_move_on(old @game, turn.move, @game)
+  } else {
+    identical(@game, old @game)
+  }
+
   if not @is_opponents_turn() { return }
   @play(opponent.choose(@game, @level, edit @rng) else panic("an unfinished game has a move"))
 }
@@ -110,9 +153,9 @@ pub fn App.let_opponent_move(edit self) {
 fn App.play(edit self, move: Move) {
   proved require @game.outcome() is none and @game.position.allows(move)
 
+  @put_back()
   @slam_frame = if move is :swing and not @game.position.is_shut { 0 } else { none }
   _ = @game.play(move)
-  @put_back()
 }
 
 pub fn App.advance_slam(edit self, frame_count: Int) {
