@@ -1,8 +1,8 @@
 // The lines of text around the board. Each fits in a row as wide as the board.
 import ./app { App }
-import ./board { Army, Piece, Rank, Square }
+import ./board { Army, Board, Piece, Rank, Square }
 import ./game { Turn }
-import ./position { Outcome, Position }
+import ./position { Move, Outcome, Position }
 import ./shove
 
 pub table pattern_name(rank: Rank) -> Str {
@@ -69,6 +69,15 @@ pub data Prompt { text: Text, tone: Tone = :calm }
 
 // What the player most needs to know now.
 pub fn prompt(state: App) -> Prompt {
+  // Unless a command has just been refused, the player is told the result, or of any threat.
+  claim if state.notice.is_empty() and state.game.outcome() is some(outcome) {
+    result == verdict(outcome, state.player)
+  }
+
+  claim if state.notice.is_empty() and state.is_players_turn() {
+    result.text.starts_with("Careful!") == is_threatened(state.game.position)
+  }
+
   if not state.notice.is_empty() { return Prompt { text: state.notice, tone: :warning } }
   if state.game.outcome() is some(outcome) { return verdict(outcome, state.player) }
   if state.is_opponents_turn() {
@@ -88,6 +97,11 @@ pub fn prompt(state: App) -> Prompt {
 
 // Whether the other side could win at once, if the side to move left the board and the door alone.
 fn is_threatened(position: Position) -> Bool {
+  // By their turn the door has rested, even if it has just moved.
+  claim result == any move: Move {
+    would_win(position.board, position.is_shut, position.turn.other(), move)
+  }
+
   theirs = Position { ..position, turn: position.turn.other(), door_just_moved: false }
   for move in theirs.moves() {
     if theirs.after(move).outcome() is some(:won(winner, _)) and winner == theirs.turn {
@@ -98,7 +112,18 @@ fn is_threatened(position: Position) -> Bool {
   false
 }
 
+spec fn would_win(pieces: Board, is_shut: Bool, army: Army, move: Move) -> Bool {
+  before = Position { board: pieces, turn: army, is_shut, door_just_moved: false }
+  before.allows(move) and before.after(move).outcome() is some(:won(winner, _)) and winner == army
+}
+
 fn verdict(outcome: Outcome, player: Army) -> Prompt {
+  claim match outcome {
+    :won(winner, _) if winner == player => result.text.starts_with("You win!")
+    :won(_, _) => result.text.starts_with("You lose.")
+    :drawn(_) => result.text.starts_with("A draw.")
+  }
+
   match outcome {
     :won(winner, victory) if winner == player => Prompt {
       text: match victory {

@@ -1,5 +1,6 @@
 import ./diagrams { board_of, square }
 import ./game { Game }
+import ./position { Victory }
 
 fn slam_of(lines: [Str]) -> Turn {
   Turn { before: Position { board: board_of(lines) }, move: :swing }
@@ -36,11 +37,50 @@ test "the player is warned of a step or a slam that would win" {
     == "Your turn. Get a piece to the butter on e2."
 }
 
+test "the player is warned of a slam just after the opponent has opened the door" {
+  // The soup flask would shove the dumpling onto the dish, and nothing else wins.
+  board = board_of(["....S|.....", "..s..|..t.."])
+  var game = Game.new(Position { board, turn: :leftovers, is_shut: true })
+  expect game.play(:swing)
+  expect prompt(App.new(:condiments, :mild, 1, game))
+    == Prompt { text: "Careful! They threaten to win on their next turn.", tone: :bad }
+}
+
+test "a slam is no threat if the door has to be opened first, or if it wouldn't win for them" {
+  expect not is_threatened(
+    each(
+      Position { board: board_of(["....S|.....", "..s..|..t.."]), is_shut: true },
+      Position { board: board_of([".....|.....", "..T..|..S.s"]) },
+      Position { board: board_of([".....|.....", ".Ms..|..tS."]) },
+    )
+  )
+}
+
 test "the verdict is from the player's side" {
   lines = ["....s|.....", ".....|....S"]
   expect prompt(app_at(lines)) == Prompt { text: "You win! The butter is yours.", tone: :good }
   expect prompt(app_at(lines, :leftovers))
     == Prompt { text: "You lose. They have your butter.", tone: :bad }
+}
+
+test "each ending is explained to the winner and to the loser" {
+  (victory, to_winner, to_loser) = each(
+    (Victory.butter, "The butter is yours.", "They have your butter."),
+    (:last_standing, "Their last piece is on the floor.", "Your last piece is on the floor."),
+    (:boxed_in, "They have no move left.", "You have no move left."),
+  )
+  winner = each(Army.all)
+  outcome: Outcome = :won(winner, victory)
+  expect verdict(outcome, winner) == Prompt { text: "You win! {to_winner}", tone: :good }
+  expect verdict(outcome, winner.other()) == Prompt { text: "You lose. {to_loser}", tone: :bad }
+}
+
+test "each draw is explained" {
+  player = each(Army.all)
+  expect verdict(:drawn(:both_dishes), player)
+    == Prompt { text: "A draw. That slam took both dishes." }
+  expect verdict(:drawn(:repetition), player)
+    == Prompt { text: "A draw. This position has come up three times." }
 }
 
 test "the square under the cursor is described" {
