@@ -40,6 +40,49 @@ test "it still moves if it has no time to look" {
   expect choose(Game.new(), :fiery, edit rng, budget: 0) is not none
 }
 
+// The game in which these four moves go around until the last of them would draw by repetition.
+fn one_move_from_a_draw(start: Position, lap: [Move; 4]) -> Game {
+  var game = Game.new(start)
+  for turn in 0..7 {
+    if not game.play(lap[turn % 4]) { panic("the lap's moves are allowed") }
+  }
+
+  game
+}
+
+test "it takes a draw by repetition when it's behind" {
+  lap = [step("B1", "A1"), step("b4", "a4"), step("A1", "B1"), step("a4", "b4")]
+  board = board_of(["..MS.|.....", "T..S.|.....", "...S.|.....", "..M..|.s..."])
+  var game = one_move_from_a_draw(Position { board }, lap), rng = random.new(each(0..3))
+  expect choose(game, each(Level.all), edit rng, small_budget) == lap[3]
+  expect game.play(lap[3]) and game.outcome() == :drawn(:repetition)
+}
+
+test "it avoids a draw by repetition when it's ahead, even by the move that would otherwise win" {
+  lap = [step("a4", "b4"), step("d2", "c2"), step("b4", "a4"), step("c2", "d2")]
+  board = board_of([".....|.....", ".....|...T.", ".....|.....", ".....|s...."])
+  game = one_move_from_a_draw(Position { board, turn: :leftovers }, lap)
+  level = each(Level.all)
+  expect choice(game.position, level) == lap[3]
+
+  var rng = random.new(each(0..3))
+  expect choose(game, level, edit rng, small_budget) is some(move) and move != lap[3]
+}
+
+test "it slams to take both dishes, if it would otherwise lose" {
+  // The mustard can't step onto the dish, but the dumpling on D3 can.
+  position = Position { board: board_of([".....|.....", ".ts..|..tM.", ".s...|....."]) }
+  expect position.after(:swing).outcome() == :drawn(:both_dishes)
+  expect choice(position, each(Level.all)) == :swing
+}
+
+test "a search looks at no more positions than its budget" {
+  var search = Search { positions_left: 1 + Position {}.moves().size }
+  _ = search.score(Position {}, 1, -unbounded, unbounded)
+  expect search.positions_left == 0
+  expect search.score(Position {}, 0, -unbounded, unbounded) fails OutOfPositions {}
+}
+
 fn plain_score(position: Position, depth: Int) -> Int {
   if position.outcome() is some(outcome) { return final_score(outcome, position.turn, depth) }
   if depth == 0 { return judge.advantage(position.board, position.turn) }
@@ -61,6 +104,20 @@ test "pruning doesn't change a score" {
   var rng = random.new(each(0..4)), search = Search { positions_left: max_positions }
   position = after_random_turns(40, edit rng).position
   expect search.score(position, 3, -unbounded, unbounded) == plain_score(position, 3)
+}
+
+test "the move that's promoted is the best by a plain search, with its luck" {
+  var rng = random.new(each(0..4)), search = Search { positions_left: max_positions }
+  game = after_random_turns(20, edit rng)
+  var candidates = game.position.moves().map(move => Candidate { move, luck: rng.between(0, 60) })
+  search.promote_best(game, edit candidates, 2)
+
+  scores = candidates.map(candidate => {
+    next = game.position.after(candidate.move)
+    candidate.luck - cost_of_repeating * game.times_seen(next) - plain_score(next, 1)
+  })
+
+  expect scores.first() == scores.max()
 }
 
 test "the mildest level beats random moves, with either army" {
