@@ -1,4 +1,5 @@
 import ./diagrams { board_of, square }
+import ./screens { flat_board, folded_board, warning_at }
 
 fn drawn(scene: Scene) -> Text {
   var frame = Frame.new((width, height))
@@ -38,4 +39,44 @@ test "every piece of any board is drawn" (position: Position) {
   expect text.count("▜") == position.board.count(:leftovers)
   expect text.count("▟1▙") + text.count("█2█") + text.count("█3█")
     == position.board.count(:condiments)
+}
+
+test "every piece is drawn on its own square" (position: Position, cursor: Square) {
+  expect flat_board(drawn(Scene { position, cursor })) == position.board
+}
+
+test "each piece's warning says what a slam would do to it" (pieces: Board) {
+  text = drawn(Scene { position: Position { board: pieces } })
+  for at in squares {
+    facing = pieces.shelf(at.half.other(), at.shelf)
+    landing = shove.landings(pieces.shelf(at.half, at.shelf), facing)[at.slot]
+    slides = if at.half is :door { ['‹', '«'] } else { ['›', '»'] }
+    expect warning_at(text, at)
+      == if pieces.at(at) is none or landing == at.slot {
+        none
+      } else if landing >= slot_count {
+        '✗'
+      } else {
+        slides[landing - at.slot - 1]
+      }
+  }
+}
+
+fn drawn_slam(before: Board, frame_number: Int) -> Text {
+  var frame = Frame.new((width, height))
+  draw_slam(edit frame, Position { board: before }, frame_number)
+  frame.text()
+}
+
+test "once the door has folded, a slam shows the pieces as they met, and then as they landed" {
+  before = board_of(["....T|s....", "...M.|.t...", "M....|....s", ".S.m.|.S.T."])
+  after = board_of(["....T|..s..", "..M..|.t...", "M....|.....", "...m.|..ST."])
+  shown = List.filled_by(slam_frames, number => folded_board(drawn_slam(before, number)))
+  expect shown[folding_widths.size..]
+    == List.filled(frames_face_to_face, before) + List.filled(frames_after_shoves, after)
+}
+
+test "a slam of any board ends on the board that play goes on from" (before: Board) {
+  expect folded_board(drawn_slam(before, slam_frames - 1))
+    == Position { board: before }.after(:swing).board
 }

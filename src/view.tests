@@ -1,8 +1,10 @@
 // A Session runs the view with no terminal.
 import random
-import ./board { Army, Square }
-import ./diagrams { square }
+import ./board { Army, Board, Square }
+import ./diagrams { board_of, square }
+import ./game { Game }
 import ./opponent
+import ./screens { flat_board, folded_board }
 
 const up = "\x1b[A"
 const down = "\x1b[B"
@@ -69,6 +71,27 @@ test "a slam is played out before the opponent replies" {
   expect table.state.slam_frame is none and table.state.game.turns.size == 1
   _ = table.wait(pause_before_reply)
   expect table.state.game.turns.size == 2
+}
+
+fn below_title(screen: Str) -> Str { screen.cut('\n').1 else panic("a screen has several lines") }
+
+test "the screen follows a slam by either side, from the board before it to the one after" {
+  // The slam shoves the sachet onto the dish, so the opponent plays it too.
+  before = board_of(["....T|s....", "..T..|..S.."])
+  after = board_of(["....T|..s..", "..T..|....S"])
+  player = each(Army.all)
+  var table = Table { state: App.new(player, :mild, 1, Game.new(Position { board: before })) }
+  expect flat_board(below_title(table.press(""))) == before
+
+  var screen = if player is :condiments { table.press("d") } else { table.wait(pause_before_reply) }
+  var folded = List<Board>()
+  while table.state.slam_frame is not none {
+    folded.push_unique(folded_board(below_title(screen)))
+    screen = table.wait(frame_time)
+  }
+
+  expect folded.last_items(2) == [before, after]
+  expect flat_board(below_title(screen)) == after
 }
 
 test "a key during a slam skips it, and still counts" {
