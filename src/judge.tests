@@ -10,3 +10,7 @@ test "it's better to have more pieces, taller ones, and ones nearer the dish" {
   better = each(["...SS|s...."], ["....T|s...."], ["..S..|s...."], [".....|sS..."])
   expect advantage(board_of(better), :condiments) > 0
 }
+
+test "it's better to guard the dish than to stand beside it" {
+  expect advantage(board_of([".....|.....", "T....|...t."]), :condiments) > 0
+}

@@ -69,11 +69,40 @@ test "it avoids a draw by repetition when it's ahead, even by the move that woul
   expect choose(game, level, edit rng, small_budget) is some(move) and move != lap[3]
 }
 
+test "of two moves that are as good, it prefers the one that doesn't repeat a position" {
+  var game = Game.new(Position { board: board_of(["....S|s...."]) })
+  for move in [step("A1", "B1"), step("a1", "a2"), step("B1", "A1")] { expect game.play(move) }
+
+  var search = Search { positions_left: small_budget }
+  var candidates = [step("a2", "a1"), step("a2", "a3")].map(move => Candidate { move, luck: 0 })
+  search.promote_best(game, edit candidates, 1)
+  expect candidates[0].move == step("a2", "a3")
+}
+
+test "it doesn't slam to take both dishes, if it can win" {
+  position = Position { board: board_of([".....|.....", ".ts..|..tM.", ".....|...S."]) }
+  expect position.after(:swing).outcome() == :drawn(:both_dishes)
+  expect choice(position, each(Level.all), each(0..3)) == step("d3", "e2")
+  expect final_score(:drawn(:both_dishes), each(Army.all), 3) == 0
+}
+
 test "it slams to take both dishes, if it would otherwise lose" {
   // The mustard can't step onto the dish, but the dumpling on D3 can.
   position = Position { board: board_of([".....|.....", ".ts..|..tM.", ".s...|....."]) }
   expect position.after(:swing).outcome() == :drawn(:both_dishes)
   expect choice(position, each(Level.all)) == :swing
+}
+
+test "with no budget, it can't even see a win" {
+  game = Game.new(Position { board: board_of(["S....|s....", "...T.|...S."]) })
+  var rng = random.new(0)
+  expect List
+    .filled_by(8, _ => choose(game, :fiery, edit rng, budget: 0))
+    .any(move => move != step("d2", "e2"))
+}
+
+test "it doesn't always open the same way" {
+  expect Set.of(List.filled_by(8, seed => choice(Position {}, :mild, seed))).size > 1
 }
 
 test "a search looks at no more positions than its budget" {
