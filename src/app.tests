@@ -46,6 +46,32 @@ test "a move that's refused says why, and the piece stays in hand" {
   expect app.game.turns.is_empty()
 }
 
+test "a refusal lasts only until the next command, so that it hides no warning or result" {
+  var app = started()
+  app.select_at("c1")
+  expect not app.notice.is_empty()
+  match each("point", "put back", "swing") {
+    "point" => app.move_cursor(1, 0)
+    "put back" => app.put_back()
+    else => app.swing_door()
+  }
+
+  expect app.notice.is_empty()
+}
+
+test "picking up a piece clears a notice too" {
+  var app = started()
+  app.undo()
+  expect not app.notice.is_empty()
+  app.select()
+  expect app.notice.is_empty() and app.held == square("B2")
+}
+
+test "the cursor starts on one of the player's pieces" {
+  app = started(each(Army.all))
+  expect app.game.position.board.holds(app.cursor, app.player)
+}
+
 test "choosing another piece swaps it, and choosing the same one puts it back" {
   var app = started()
   app.select_at("C1")

@@ -10,6 +10,25 @@ fn app_at(lines: [Str], player: Army = :condiments) -> App {
   App.new(player, :mild, 1, Game.new(Position { board: board_of(lines) }))
 }
 
+test "the score gives each army's pieces, with the player's first" {
+  lines = ["...SS|s...."]
+  expect score(app_at(lines)) == "Condiments (you) 2 : 1 Leftovers (Mild)"
+  expect score(app_at(lines, :leftovers)) == "Leftovers (you) 1 : 2 Condiments (Mild)"
+}
+
+test "the door's line says whether it's shut, and whether it can move" {
+  position = Position { is_shut: each(true, false), door_just_moved: each(true, false) }
+  expect door(position)
+    .starts_with(if position.is_shut { "The door is shut" } else { "The door is open" })
+  expect door(position).contains("can't") == not position.allows(:swing)
+}
+
+test "a slam's trail is where pieces landed or fell from, and opening leaves none" {
+  slam = slam_of(["....T|s....", "M....|....s"])
+  expect trail(slam) == [square("c1"), square("e2")]
+  expect trail(Turn { ..slam, before: Position { ..slam.before, is_shut: true } }).is_empty()
+}
+
 test "a slam is reported with what it did" {
   expect last_move(slam_of(["....S|s...."]), :condiments) == "You slammed the door. Nothing budged."
   expect last_move(slam_of(["....M|ss..."]), :leftovers)
@@ -28,6 +47,17 @@ test "a step and a crossing are reported by their squares" {
   expect last_move(Turn { before, move: :step(square("A1"), square("a1")) }, :leftovers)
     == "They crossed with the ketchup from A1 to a1."
   expect last_move(Turn { before, move: :swing }, :leftovers) == "They opened the door."
+}
+
+test "the prompt names the goal, then what to do with a piece, then why that was refused" {
+  var state = App.new(:leftovers, :mild, 1, Game.new(Position { turn: :leftovers }))
+  expect prompt(state) == Prompt { text: "Your turn. Get a piece to the butter on E2." }
+  state.select()
+  expect prompt(state) == Prompt { text: "Choose a dot, or press Esc to put it back." }
+  state.point_at(square("B2"))
+  state.select()
+  expect prompt(state)
+    == Prompt { text: "Pieces can cross only while the door is shut.", tone: :warning }
 }
 
 test "the player is warned of a step or a slam that would win" {
@@ -90,4 +120,17 @@ test "the square under the cursor is described" {
   expect under_cursor(state) == "e2: Their butter dish."
   state.point_at(square("e3"))
   expect under_cursor(state) == "e3: Empty, facing E3."
+}
+
+test "the square under the cursor is described from the leftovers' side too" {
+  var state = app_at([".....|...t.", "...M.|.s..."], :leftovers)
+  (name, description) = each(
+    ("b2", "Your dumpling, height 1. It moves one step in any direction."),
+    ("d1", "Your soup flask, height 3. It moves one step up, down or sideways."),
+    ("B2", "Their mustard, height 2. It moves one step diagonally."),
+    ("e2", "Your butter dish."),
+    ("E2", "Their butter dish."),
+  )
+  state.point_at(square(name))
+  expect under_cursor(state) == "{name}: {description}"
 }

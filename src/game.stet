@@ -28,7 +28,11 @@ fn Turn.leads_to(self, next: Position) -> Bool {
   @before.allows(@move) and next == @before.after(@move)
 }
 
-pub fn Game.new(start: Position = Position {}) -> Game { Game { position: start, turns: [] } }
+pub fn Game.new(start: Position = Position {}) -> Game {
+  claim result.position == start and result.turns.is_empty()
+
+  Game { position: start, turns: [] }
+}
 
 // What has to match for a position to count as repeated. It's spelled out, so that a field that's
 // added to Position can't change the rule unnoticed.
