@@ -52,6 +52,45 @@ test "a small terminal pauses the game, and can still quit" {
   expect player.pages.current?.game.turns.size == 0 and player.session.has_quit()
 }
 
+test "the opponent waits while the terminal is too small, or the menu or the rules are open" {
+  var player = Player {}
+  _ = player.press("a\r")
+  page_key = each("", "n", "?")
+  if page_key.is_empty() { player.session.resize((78, 24)) }
+  _ = player.press(page_key)
+  for _ in 0..3 { _ = player.wait(1s) }
+  expect player.pages.current?.game.turns.size == 0
+
+  player.session.resize((80, 24))
+  _ = player.press("\x1b")
+  _ = player.wait(1s)
+  expect player.pages.current?.game.turns.size == 1
+}
+
+test "the smallest terminal that's promised shows the whole game" {
+  var player = Player { session: ui.Session.new((79, 24)) }
+  expect player.press("\r").contains(each("THE FRIDGE DOOR SIEGE", "│ 4", "q quit"))
+}
+
+test "a key that leaves the game cuts a slam short too" {
+  var player = Player {}
+  _ = player.press("\rd")
+  expect player.pages.current?.slam_frame is not none
+  expect player.press(each("n", "?")).contains("Esc")
+  expect player.press("\x1b").contains("You slammed the door.")
+}
+
+test "new games don't all begin the same way" {
+  var player = Player {}, openings = Set<Text>()
+  _ = player.press("a\r")
+  for _ in 0..6 {
+    openings.add(player.wait(1s))
+    _ = player.press("n\r")
+  }
+
+  expect openings.size > 1
+}
+
 test "no keys cut a line short or crash the screen" (seed: u32) {
   var player = Player {}, rng = random.new(seed)
   _ = player.press("\r")

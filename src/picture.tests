@@ -68,6 +68,12 @@ fn drawn_slam(before: Board, frame_number: Int) -> Text {
   frame.text()
 }
 
+test "the fridge's pieces stay where they were as the door starts to fold" {
+  before = board_of(["....T|s....", "...M.|.t..."])
+  shown = flat_board(drawn_slam(before, 0))
+  expect squares.all(at => at.half is :door or shown.at(at) == before.at(at))
+}
+
 test "once the door has folded, a slam shows the pieces as they met, and then as they landed" {
   before = board_of(["....T|s....", "...M.|.t...", "M....|....s", ".S.m.|.S.T."])
   after = board_of(["....T|..s..", "..M..|.t...", "M....|.....", "...m.|..ST."])

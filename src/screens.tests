@@ -52,3 +52,21 @@ pub fn warning_at(picture: Str, square: Square) -> Char? {
     .first_items(1)
     .first_where(char => char is '‹' | '«' | '›' | '»' | '✗')
 }
+
+// The squares that have this character anywhere in their seven columns and four rows.
+pub fn squares_marked(picture: Str, mark: Char) -> List<Square> {
+  lines = picture.lines()
+  squares.filter(square => {
+    top = 1 + 4 * square.shelf
+    left = flat_column(square) - 2
+    lines[top..top + 4].any(line => has_between(line, mark, left, left + 7))
+  })
+}
+
+fn has_between(line: Str, mark: Char, from: Int, to: Int) -> Bool {
+  for column, char in line.char_list() {
+    if char == mark and from <= column < to { return true }
+  }
+
+  false
+}

@@ -4,7 +4,8 @@ import ./board { Army, Board, Square }
 import ./diagrams { board_of, square }
 import ./game { Game }
 import ./opponent
-import ./screens { flat_board, folded_board }
+import ./position { Move }
+import ./screens { flat_board, folded_board, squares_marked }
 
 const up = "\x1b[A"
 const down = "\x1b[B"
@@ -92,6 +93,48 @@ test "the screen follows a slam by either side, from the board before it to the 
 
   expect folded.last_items(2) == [before, after]
   expect flat_board(below_title(screen)) == after
+}
+
+test "a slam later in the game is shown from the board that it began on" {
+  var game = Game.new()
+  for (from, to) in [("B1", "A1"), ("b1", "a1")] {
+    expect game.play(:step(square(from), square(to)))
+  }
+
+  var table = Table { state: App.new(:condiments, :mild, 1, game) }
+  _ = table.press("d")
+  expect table.state.slam_frame == 0
+  for _ in 0..picture.slam_frames - 2 { _ = table.wait(frame_time) }
+  expect folded_board(below_title(table.wait(frame_time))) == table.state.game.position.board
+}
+
+test "the cursor, the held piece and its targets are marked on their own squares" {
+  var table = Table {}
+  screen = table.press("kh\rjj")
+  expect squares_marked(below_title(screen), '┏') == [square("C3")]
+  expect squares_marked(below_title(screen), '▲') == [square("C1")]
+  expect squares_marked(below_title(screen), '●') == [square("D2")]
+}
+
+test "the lines below the board are about the latest move, from the player's side" {
+  var game = Game.new()
+  for move in [:step(square("B1"), square("A1")), Move.swing] { expect game.play(move) }
+  var table = Table { state: App.new(:leftovers, :mild, 1, game) }
+  expect table.press("").lines().last_items(5).map(line => Text(line.trim()))[..4] == [
+    "The Condiments are thinking…",
+    "You slammed the door. Nothing budged.",
+    "The door is shut (drawn unfolded). Pieces can cross. It can't open this turn.",
+    "b2: Your dumpling, height 1. It moves one step in any direction.",
+  ]
+  expect scene(table.state).trail.is_empty()
+}
+
+test "a finished game shows no cursor, and no warning of shoves" {
+  board = board_of(["M....|....s", ".....|...S."])
+  var table = Table { state: App.new(:condiments, :mild, 1, Game.new(Position { board })) }
+  expect table.press("").contains(each("┏", "✗"))
+  screen = table.press("fll\rl\r")
+  expect screen.contains("You win!") and not screen.contains("┏") and not screen.contains("✗")
 }
 
 test "a key during a slam skips it, and still counts" {
