@@ -133,6 +133,8 @@ pub fn Board.put(edit self, square: Square, piece: Piece?) {
 }
 
 pub fn Board.holds(self, square: Square, army: Army) -> Bool {
+  claim result == any rank: Rank { @at(square) == Piece { army, rank } }
+
   @at(square) is some(piece) and piece.army == army
 }
 

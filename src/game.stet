@@ -69,6 +69,8 @@ pub fn Game.outcome(self) -> Outcome? {
 
 // Returns false, and changes nothing, if the move isn't allowed or the game is over.
 pub fn Game.play(edit self, move: Move) -> Bool {
+  claim never panics
+  claim terminates
   claim result == ((old self).outcome() is none and (old @position).allows(move))
   claim if result {
     @turns == old @turns + [Turn { before: old @position, move }]
@@ -84,6 +86,7 @@ pub fn Game.play(edit self, move: Move) -> Bool {
 
 // Takes back the last turn, if there is one.
 pub fn Game.undo(edit self) {
+  claim never panics
   claim if (old @turns).last() is some(turn) {
     @turns == (old @turns)[..(old @turns).size - 1] and @position == turn.before
   } else {

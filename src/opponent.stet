@@ -39,6 +39,7 @@ data Candidate { move: Move, luck: Int }
 
 // Returns none if the game is over.
 pub fn choose(game: Game, level: Level, edit rng: Rng, budget: Int = max_positions) -> Move? {
+  claim terminates
   claim (result is none) == (game.outcome() is not none)
   claim if result is some(move) { game.position.allows(move) }
 
