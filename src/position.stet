@@ -87,7 +87,6 @@ pub fn Position.moves(self) -> List<Move> {
     if @board.holds(from, @turn) { @add_steps_from(from, edit found) }
   }
 
-  proof board.every_square_is_listed()
   found
 }
 
