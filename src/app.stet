@@ -184,6 +184,10 @@ pub fn App.undo(edit self) {
     return
   }
 
+  // The game hadn't been drawn when that move was made, since its position had come up at most
+  // once.
+  prove turns[..last].count(turn => turn.before == turns[last].before) <= 1
+
   while @game.turns.size > last {
     invariant last <= @game.turns.size <= turns.size and @game.turns == turns[..@game.turns.size]
     invariant @game.turns.size == turns.size or @game.position == turns[@game.turns.size].before

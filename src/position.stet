@@ -96,7 +96,7 @@ spec fn Position.lists_steps_from(self, from: Square, moves: [Move]) -> Bool {
   }
 }
 
-fn Position.add_steps_from(self, from: Square, edit found: List<Move>) {
+inline fn Position.add_steps_from(self, from: Square, edit found: List<Move>) {
   claim @lists_steps_from(from, found)
   claim every move in old found { found.has(move) }
   claim every move in found {
@@ -196,7 +196,13 @@ pub fn Position.outcome(self) -> Outcome? {
   // Otherwise the game goes on, so nobody is left with a turn that they can't take.
   claim (result is none) == (dishes_are_safe and both_have_pieces and @has_move())
 
-  proof board.every_square_is_listed()
+  // Looking through `squares` misses no piece.
+  prove every army: Army {
+    squares.any(square => @board.holds(square, army)) == @board.has_pieces(army)
+  } by {
+    board.every_square_is_listed()
+  }
+
   if Army.all.all(army => @has_butter(army)) { return :drawn(:both_dishes) }
   if Army.all.first_where(army => @has_butter(army)) is some(army) { return :won(army, :butter) }
   for army in Army.all {
@@ -204,6 +210,10 @@ pub fn Position.outcome(self) -> Outcome? {
       return :won(army.other(), :last_standing)
     }
   }
+
+  // Whoever may swing the door has a move, so the slow search for one is seldom needed.
+  prove if not @door_just_moved { @allows(:swing) and @has_move() }
+  prove if @moves().first() is some(move) { @allows(move) and @has_move() }
 
   if @door_just_moved and @moves().is_empty() { :won(@turn.other(), :boxed_in) } else { none }
 }
