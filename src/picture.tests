@@ -34,6 +34,12 @@ test "a held piece's targets are marked" {
   expect text.count("●") == 1 and text.count("▲") == 1
 }
 
+test "the last move's squares are lit, and no others" {
+  plain = Scene { position: Position {} }
+  lit = Scene { ..plain, trail: [square("B1"), square("c3")] }
+  expect squares.filter(at => lit.background(at) != plain.background(at)) == lit.trail
+}
+
 test "every piece of any board is drawn" (position: Position) {
   text = drawn(Scene { position })
   expect text.count("▜") == position.board.count(:leftovers)
