@@ -19,6 +19,9 @@ SPEC.md is a brief, so these were decided here. README.md has the rules that cam
 5. A piece moves only on its owner's turn and by its pattern, and crosses only while the door is
    shut. The opponent plays by the same rules.
 6. Reaching the other side's butter dish ends the game, and nothing is played after that.
+7. A game ends only in the ways that README.md lists, and the side to move in an unfinished game
+   always has a move.
+8. An undo gives back exactly the earlier game, so what was taken back doesn't count as a repeat.
 
 ## Other rules that a player would notice
 - A piece may stand on its own dish to guard it.
@@ -27,7 +30,10 @@ SPEC.md is a brief, so these were decided here. README.md has the rules that cam
 - A repeated position has the same pieces, side to move and door, and the door is equally free to move.
 - Undo also takes back the opponent's reply, and works after the game has ended.
 - The menu keeps the current game until another starts. Nothing is saved on quitting.
-- The warning of a threat looks only one turn ahead.
+- The warning of a threat looks only one turn ahead. It counts a slam even just after the door has
+  been opened, since the door will have rested by then.
+- The opponent takes a draw by repetition when it's behind, and avoids one when it's ahead. It sees
+  only a draw that its own next move would make, so the player's reply can still make one.
 - Any key cuts a slam's animation short, and still does its usual job.
 - Keys wait while the opponent searches, which takes Fiery up to about a second.
 - A terminal that's too small pauses the game.

@@ -46,19 +46,47 @@ in front of it, and shove that onto the dish with a piece of height 2.
 | `n`, `?`, `q` | New game, rules, quit |
 
 ## What's proved
+**The board**
 - Each door square meets exactly one shelf square, which meets it back.
 - After a slam, each piece is where the shoving rule puts it, going only by the board before the slam.
   It's lost only if that's past the end of its shelf. No piece appears from nowhere, moves toward the
-  hinge or passes another.
+  hinge, passes another or slides more than two squares. No slam empties the board.
 - Opening the door moves no piece, and a move or a crossing moves just one, to an empty square.
+
+**A game**
 - A game accepts exactly the moves that the rules allow, until it's over. The door never moves on two
   turns in a row, even after an undo.
-- Reaching the other side's dish ends the game, with a win unless both dishes fall at once. Nothing is
-  played after that.
-- Whenever the search returns in an unfinished game, it gives a legal move.
+- The list of moves, which the opponent chooses from, has every allowed move and no other.
+- Reaching the other side's dish ends the game, with a win unless both dishes fall at once. Failing
+  that, a side with no pieces loses, and then a side with no move on its turn. Failing those, it's a
+  draw the third time that a position comes up, with the same pieces, the same side to move and the
+  same door, equally free to move. Otherwise the game goes on. Nothing is played after the end.
+- Undoing a move gives back exactly the earlier game. Your undo goes back to just before your last
+  move, if you've made one, and it's then your turn, even if the game had ended.
+- Playing or undoing a move in a game can't crash, unless memory runs out.
+
+**You and the opponent**
+- Putting a piece down, or swinging the door, plays just that move if it's your turn and the move is
+  allowed, and otherwise leaves the game as it was. You only ever hold a piece of your own.
+- Asked to move, the opponent makes one legal move if it's its turn, and otherwise none. Its search
+  can't go on forever.
+- Unless the prompt is answering a refused command, it says truly whether a finished game was won, lost
+  or drawn. On your turn, it warns you exactly when the other side could win in one move, were you to
+  leave the board and the door alone.
+
+The proofs stop at the commands and the prompt's text, so they don't cover the keys or the screen.
+Apart from the line on crashing, they say nothing about a call that crashes.
 
 ## What's only tested
-The other endings, where the pieces start, that the search considers every move and
-plays well, the warnings, the screen and the keys. Slams are also compared with a separate model, on
-generated boards and in random games. Indexes and arithmetic that the compiler can't prove safe are
-checked at run time.
+- The pieces' heights, where they start and who goes first.
+- That the opponent plays well, keeps to its budget, and takes a draw when it's behind but not when
+  it's ahead. Its search is compared with a plain one.
+- The keys, the cursor, picking up a piece, the menu, pausing, and the other words on the screen, such
+  as why a move was refused or how a game was won.
+- The picture, the marks for who would be shoved, and the slam's animation. Tests read generated
+  boards back from the picture. Colors aren't tested, apart from which squares are lit.
+
+Slams are also compared with a separate model, on generated boards and in random games.
+
+## What's checked at run time
+Indexes and arithmetic that the compiler can't prove safe, such as some in the search and the drawing.
