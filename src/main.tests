@@ -2,6 +2,7 @@
 import sockets { FakeSignals }
 import system { FakeEnv, FakeLog, FakeStdin, FakeStdout }
 import unix { FakeTerminal }
+import extra/tui
 
 with Env = FakeEnv.new(),
   Log = FakeLog.new(),
@@ -35,4 +36,25 @@ test "the terminal is put back after SIGTERM" {
 test "it says so if there's no terminal" {
   Terminal.attached = false
   expect main() == 1 and Log.lines.any(line => line.contains("can't use the terminal"))
+}
+
+// Types each text at its time and then Ctrl-C, and returns what the terminal showed last.
+fn screen_after(typed: [(Duration, Str)]) -> Text {
+  Stdout.out.clear()
+  for (time, keys) in typed { Stdin.after(time, keys) }
+  (last_time, _) = typed.last() else panic("something is typed")
+  Stdin.after(last_time + 100ms, "\x03")
+  expect main() == 130
+
+  var screen = tui.Pane.new(80, 24, 0)
+  (while_running, _) = Stdout.out.cut_bytes("\x1b[?1049l")
+  _ = screen.push(while_running)
+  screen.frame(0).text()
+}
+
+// Keys arrive like this if they're typed quickly, or while the opponent searches.
+test "Esc and a key that arrives with it both count" {
+  run_as_written()
+  screen = screen_after([(1s, "\r\r"), (2s, "\x1bj")])
+  expect screen.contains(each("Your turn.", "B3: Your soy sachet"))
 }
