@@ -41,7 +41,7 @@ test "it says so if there's no terminal" {
 // Types each text at its time and then Ctrl-C, and returns what the terminal showed last.
 fn screen_after(typed: [(Duration, Str)]) -> Text {
   Stdout.out.clear()
-  for (time, keys) in typed { Stdin.after(time, keys) }
+  for (time, text) in typed { Stdin.after(time, text) }
   (last_time, _) = typed.last() else panic("something is typed")
   Stdin.after(last_time + 100ms, "\x03")
   expect main() == 130
@@ -57,4 +57,18 @@ test "Esc and a key that arrives with it both count" {
   run_as_written()
   screen = screen_after([(1s, "\r\r"), (2s, "\x1bj")])
   expect screen.contains(each("Your turn.", "B3: Your soy sachet"))
+}
+
+// Every key that does something, apart from q, after which there's no screen to compare.
+const keys: List<Text> = [
+  "\x1b", "\r", " ", "\t", "\x1b[A", "\x1b[B", "\x1b[C", "\x1b[D", "h", "j", "k", "l", "f", "d",
+  "u", "n", "?", "a", "o",
+]
+
+test "two keys do the same whether they arrive together or apart" {
+  run_as_written()
+  (first, second) = (each(keys), each(keys))
+  pick_up_a_piece = "\r\r"
+  expect screen_after([(1s, pick_up_a_piece), (2s, "{first}{second}")])
+    == screen_after([(1s, pick_up_a_piece), (1.9s, first), (2s, second)])
 }
