@@ -36,4 +36,5 @@ SPEC.md is a brief, so these were decided here. README.md has the rules that cam
   only a draw that its own next move would make, so the player's reply can still make one.
 - Any key cuts a slam's animation short, and still does its usual job.
 - Keys wait while the opponent searches, which takes Fiery up to about a second.
+- Keys do the same however quickly they're typed, so Alt and a letter count as Esc and that letter.
 - A terminal that's too small pauses the game.

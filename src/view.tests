@@ -19,7 +19,7 @@ type Table {
 
 // Returns the text on the screen after these keys are typed.
 fn Table.press(edit self, keys: Str) -> Text {
-  @session.send_keys(keys)
+  @session.send_keys(keys, uses_alt: false)
   frame = @session.render((edit provider) => with ui.View = edit provider { show(edit @state) })
   frame.text()
 }
