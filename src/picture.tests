@@ -1,3 +1,5 @@
+import colors { ColorSupport }
+import extra/tui
 import ./diagrams { board_of, square }
 import ./screens { flat_board, folded_board, warning_at }
 
@@ -38,6 +40,27 @@ test "the last move's squares are lit, and no others" {
   plain = Scene { position: Position {} }
   lit = Scene { ..plain, trail: [square("B1"), square("c3")] }
   expect squares.filter(at => lit.background(at) != plain.background(at)) == lit.trail
+}
+
+// The text that a terminal with these colors would show in the color of its own background.
+fn invisible_text(scene: Scene, palette: ColorSupport) -> Text {
+  var frame = Frame.new((width, height)), hidden = ""
+  draw(edit frame, scene)
+  for row in frame.runs() {
+    var terminal = tui.Pane.new(width, 1, 0)
+    _ = terminal.push(tui.format_runs(row, palette))
+    for run in terminal.row(0) {
+      if run.style.color is not :usual and run.style.color == run.style.background {
+        hidden.add(run.text.trim())
+      }
+    }
+  }
+
+  hidden
+}
+
+test "a mustard that's picked up can be seen on a terminal with 16 colors" {
+  expect invisible_text(Scene { position: Position {}, held: square("C1") }, :ansi16) == ""
 }
 
 test "every piece of any board is drawn" (position: Position) {
