@@ -63,6 +63,11 @@ test "a mustard that's picked up can be seen on a terminal with 16 colors" {
   expect invisible_text(Scene { position: Position {}, held: square("C1") }, :ansi16) == ""
 }
 
+test "nothing in any scene has the color of its background, with 16 colors or 256" (scene: Scene) {
+  lit = Scene { ..scene, trail: each(scene.trail, squares) }
+  expect invisible_text(lit, each(:ansi16, :ansi256)) == ""
+}
+
 test "every piece of any board is drawn" (position: Position) {
   text = drawn(Scene { position })
   expect text.count("▜") == position.board.count(:leftovers)
