@@ -1,6 +1,8 @@
 // Draws the board, laid flat with the door on the left and the hinge in the middle.
 //
 // Every mark has its own shape as well as its own color, so the game can be played with NO_COLOR.
+// A terminal with 16 colors gets the nearest of those, so a color has to differ from its background
+// even then.
 import extra/tui { Color, Frame, Style }
 import ./board { Army, Board, Half, Piece, Rank, Square, shelf_count, slot_count, squares }
 import ./position { Position }
@@ -30,14 +32,14 @@ pub data Scene {
 }
 
 // The light goes out while the door is shut.
-table Light | plain: u8 | checked: u8 | marked: u8 | shelf: u8 | ink: u8 | faint: u8 {
-  on        | 231       | 195         | 229        | 110       | 16      | 246
-  off       | 234       | 236         | 60         | 67        | 231     | 244
+table Light | plain: u8 | checked: u8 | marked: u8 | shelf: u8 | dish: u8 | ink: u8 | faint: u8 {
+  on        | 231       | 195         | 229        | 110       | 136      | 16      | 246
+  off       | 234       | 236         | 60         | 68        | 220      | 231     | 244
 }
 
 table piece_color(light: Light, army: Army, rank: Rank) -> u8 {
   :on  | :condiments | :short  => 130
-  :on  | :condiments | :medium => 172
+  :on  | :condiments | :medium => 136
   :on  | :condiments | :tall   => 160
   :on  | :leftovers  | :short  => 29
   :on  | :leftovers  | :medium => 31
@@ -214,7 +216,7 @@ fn draw_square(edit frame: Frame, scene: Scene, square: Square) {
   }
 
   if square.is_dish() {
-    mark(edit frame, scene, square, 1, piece_rows - 1, "▁▄▄▄▁", :numbered(220))
+    mark(edit frame, scene, square, 1, piece_rows - 1, "▁▄▄▄▁", :numbered(scene.light().dish))
     frame.put(
       left_of(square),
       top_of(square) + piece_rows,
