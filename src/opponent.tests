@@ -69,6 +69,16 @@ test "it avoids a draw by repetition when it's ahead, even by the move that woul
   expect choose(game, level, edit rng, small_budget) is some(move) and move != lap[3]
 }
 
+test "when it's ahead, it doesn't let the player's reply draw by repetition" {
+  lap = [step("d2", "c2"), step("a4", "b4"), step("c2", "d2"), step("b4", "a4")]
+  board = board_of([".....|.....", ".....|...T.", ".....|.....", ".....|s...."])
+  var game = one_move_from_a_draw(Position { board }, lap), rng = random.new(each(0..3))
+  game.undo()
+  level = each(Level.all)
+  expect choice(game.position, level) == lap[2]
+  expect choose(game, level, edit rng, small_budget) is some(move) and move != lap[2]
+}
+
 test "of two moves that are as good, it prefers the one that doesn't repeat a position" {
   var game = Game.new(Position { board: board_of(["....S|s...."]) })
   for move in [step("A1", "B1"), step("a1", "a2"), step("B1", "A1")] { expect game.play(move) }
