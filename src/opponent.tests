@@ -122,11 +122,20 @@ test "a search looks at no more positions than its budget" {
   expect search.score(Position {}, 0, -unbounded, unbounded) fails OutOfPositions {}
 }
 
-fn plain_score(position: Position, depth: Int) -> Int {
-  if position.outcome() is some(outcome) { return final_score(outcome, position.turn, depth) }
-  if depth == 0 { return judge.advantage(position.board, position.turn) }
-  position.moves().map(move => -plain_score(position.after(move), depth - 1)).max()
+// This plays each line out in a Game, so it ends wherever a real game would.
+fn plain_score(game: Game, depth: Int) -> Int {
+  if game.outcome() is some(outcome) { return final_score(outcome, game.position.turn, depth) }
+  if depth == 0 {
+    return judge.advantage(game.position.board, game.position.turn)
+  }
+
+  game.position.moves().map(move => -plain_score(played(game, move), depth - 1)).max()
     else panic("an unfinished game has a move")
+}
+
+fn played(take game: Game, move: Move) -> Game {
+  expect game.play(move)
+  game
 }
 
 fn after_random_turns(count: Int, edit rng: Rng) -> Game {
@@ -142,7 +151,7 @@ fn after_random_turns(count: Int, edit rng: Rng) -> Game {
 test "pruning doesn't change a score" {
   var rng = random.new(each(0..4)), search = Search { positions_left: max_positions }
   position = after_random_turns(40, edit rng).position
-  expect search.score(position, 3, -unbounded, unbounded) == plain_score(position, 3)
+  expect search.score(position, 3, -unbounded, unbounded) == plain_score(Game.new(position), 3)
 }
 
 test "the move that's promoted is the best by a plain search, with its luck" {
@@ -152,11 +161,39 @@ test "the move that's promoted is the best by a plain search, with its luck" {
   search.promote_best(game, edit candidates, 2)
 
   scores = candidates.map(candidate => {
-    next = game.position.after(candidate.move)
-    candidate.luck - cost_of_repeating * game.times_seen(next) - plain_score(next, 1)
+    next = played(game, candidate.move)
+    candidate.luck - cost_of_repeating * game.times_seen(next.position) - plain_score(next, 1)
   })
 
   expect scores.first() == scores.max()
+}
+
+// An unfinished game of a few pieces, in which each side often takes its last step back.
+fn after_shuffling(edit rng: Rng) -> Game {
+  board = board_of(["T...M|.....", ".....|.....", ".....|.....", ".....|t...."])
+  var game = Game.new(Position { board })
+  for _ in 0..rng.between(4, 16) {
+    var move = rng.choice(game.position.moves()) else panic("an unfinished game has a move")
+    if game.turns.get(game.turns.size - 2)?.move is some(:step(from, to)) and rng.chance(0.8) {
+      move = :step(to, from)
+    }
+
+    if game.play(move) and game.outcome() is not none { game.undo() }
+  }
+
+  game
+}
+
+// A move and four more are enough for a line to repeat a position of its own.
+test "the search sees every draw by repetition that a game would, at any depth" {
+  var rng = random.new(each(0..60))
+  game = after_shuffling(edit rng)
+  depth = each(2, 4)
+  var search = Search { positions_left: max_positions }
+  for move in game.position.moves() {
+    next = played(game, move)
+    expect search.score(next.position, depth, -unbounded, unbounded) == plain_score(next, depth)
+  }
 }
 
 test "the mildest level beats random moves, with either army" {
