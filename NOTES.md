@@ -33,7 +33,7 @@ SPEC.md is a brief, so these were decided here. README.md has the rules that cam
 - The warning of a threat looks only one turn ahead. It counts a slam even just after the door has
   been opened, since the door will have rested by then.
 - The opponent takes a draw by repetition when it's behind, and avoids one when it's ahead. It sees
-  only a draw that its own next move would make, so the player's reply can still make one.
+  such a draw as far ahead as it sees anything else, whichever side's move would make it.
 - Any key cuts a slam's animation short, and still does its usual job.
 - Keys wait while the opponent searches, which takes Fiery up to about a second.
 - Keys do the same however quickly they're typed, so Alt and a letter count as Esc and that letter.

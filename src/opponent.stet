@@ -20,19 +20,46 @@ const max_positions = 1_000_000
 
 // A win is worth more than any position, and a turn's delay costs more than any whim.
 const win = 1_000_000
+const draw = 0
 const cost_of_delay = 1_000
 const unbounded = 2 * win
 
 // This keeps the opponent from shuffling back and forth when it sees nothing better.
 const cost_of_repeating = 25
 
+// A position takes at least this many turns to come back, since each side has to undo its own move.
+const shortest_lap = 4
+
 type OutOfPositions {}
 
 type Search {
   positions_left: Int,
 
+  // The positions that have come up, in the game and then in the line that's being searched, and
+  // those of them that would draw if they came up again. The second are few, and scanning them at
+  // the end of each line is much quicker than hashing a position.
+  seen: Set<Position> = Set(),
+  seen_twice: List<Position> = [],
+
   // For each move, how often it has refuted another. Those that did are tried first.
   refutations: List<Int> = List.filled(square_count * square_count + 1, 0),
+}
+
+// A search of the positions that follow the game's.
+fn Search.new(game: Game, budget: Int) -> Search {
+  var search = Search { positions_left: budget }
+  for turn in game.turns { search.enter(turn.before) }
+  search.enter(game.position)
+  search
+}
+
+fn Search.enter(edit self, position: Position) {
+  if not @seen.add(position) { @seen_twice.push(position) }
+}
+
+// Undoes the latest `enter`.
+fn Search.leave(edit self, position: Position) {
+  if @seen_twice.last() == position { _ = @seen_twice.pop() } else { @seen.swap_remove(position) }
 }
 
 data Candidate { move: Move, luck: Int }
@@ -49,7 +76,7 @@ pub fn choose(game: Game, level: Level, edit rng: Rng, budget: Int = max_positio
   rng.shuffle(edit candidates)
 
   // A search that ends on the other side's turn plays timidly, so only odd depths are used.
-  var search = Search { positions_left: budget }
+  var search = Search.new(game, budget)
   for depth in 1..=level.depth by 2 {
     search.promote_best(game, edit candidates, depth) catch OutOfPositions(_) { break }
   }
@@ -68,7 +95,7 @@ fn Search.promote_best(edit self, game: Game, edit candidates: List<Candidate>, 
     next = game.position.after(candidates[i].move)
     bonus = candidates[i].luck - cost_of_repeating * game.times_seen(next)
     score = if game.would_draw_by_repeating(next) {
-      0
+      draw
     } else {
       bonus - @score(next, depth - 1, -unbounded, bonus - best)
     }
@@ -86,8 +113,11 @@ fn Search.score(edit self, position: Position, depth: Int, floor: Int, ceiling: 
   if @positions_left <= 0 { fail OutOfPositions {} }
   @positions_left -= 1
   if position.outcome() is some(outcome) { return final_score(outcome, position.turn, depth) }
+  if @seen_twice.has(position) { return draw }
   if depth <= 0 { return judge.advantage(position.board, position.turn) }
 
+  can_come_back = depth >= shortest_lap
+  if can_come_back { @enter(position) }
   var moves = position.moves(), best = floor
   moves.sort_by(move => -@refutations[move_index(move)])
   for move in moves {
@@ -98,12 +128,13 @@ fn Search.score(edit self, position: Position, depth: Int, floor: Int, ceiling: 
     }
   }
 
+  if can_come_back { @leave(position) }
   best
 }
 
 // More depth is left at an earlier ending, so a win is hurried and a loss is put off.
 fn final_score(outcome: Outcome, army: Army, depth_left: Int) -> Int {
-  :won(winner, _) = outcome else return 0
+  :won(winner, _) = outcome else return draw
   score = win + cost_of_delay * depth_left
   if winner == army { score } else { -score }
 }

@@ -83,7 +83,7 @@ test "of two moves that are as good, it prefers the one that doesn't repeat a po
   var game = Game.new(Position { board: board_of(["....S|s...."]) })
   for move in [step("A1", "B1"), step("a1", "a2"), step("B1", "A1")] { expect game.play(move) }
 
-  var search = Search { positions_left: small_budget }
+  var search = Search.new(game, small_budget)
   var candidates = [step("a2", "a1"), step("a2", "a3")].map(move => Candidate { move, luck: 0 })
   search.promote_best(game, edit candidates, 1)
   expect candidates[0].move == step("a2", "a3")
@@ -116,7 +116,7 @@ test "it doesn't always open the same way" {
 }
 
 test "a search looks at no more positions than its budget" {
-  var search = Search { positions_left: 1 + Position {}.moves().size }
+  var search = Search.new(Game.new(), 1 + Position {}.moves().size)
   _ = search.score(Position {}, 1, -unbounded, unbounded)
   expect search.positions_left == 0
   expect search.score(Position {}, 0, -unbounded, unbounded) fails OutOfPositions {}
@@ -149,14 +149,15 @@ fn after_random_turns(count: Int, edit rng: Rng) -> Game {
 }
 
 test "pruning doesn't change a score" {
-  var rng = random.new(each(0..4)), search = Search { positions_left: max_positions }
+  var rng = random.new(each(0..4)), search = Search.new(Game.new(), max_positions)
   position = after_random_turns(40, edit rng).position
   expect search.score(position, 3, -unbounded, unbounded) == plain_score(Game.new(position), 3)
 }
 
 test "the move that's promoted is the best by a plain search, with its luck" {
-  var rng = random.new(each(0..4)), search = Search { positions_left: max_positions }
+  var rng = random.new(each(0..4))
   game = after_random_turns(20, edit rng)
+  var search = Search.new(game, max_positions)
   var candidates = game.position.moves().map(move => Candidate { move, luck: rng.between(0, 60) })
   search.promote_best(game, edit candidates, 2)
 
@@ -168,9 +169,8 @@ test "the move that's promoted is the best by a plain search, with its luck" {
   expect scores.first() == scores.max()
 }
 
-// An unfinished game of a few pieces, in which each side often takes its last step back.
-fn after_shuffling(edit rng: Rng) -> Game {
-  board = board_of(["T...M|.....", ".....|.....", ".....|.....", ".....|t...."])
+// An unfinished game in which each side often takes its last step back.
+fn after_shuffling(board: Board, edit rng: Rng) -> Game {
   var game = Game.new(Position { board })
   for _ in 0..rng.between(4, 16) {
     var move = rng.choice(game.position.moves()) else panic("an unfinished game has a move")
@@ -187,9 +187,11 @@ fn after_shuffling(edit rng: Rng) -> Game {
 // A move and four more are enough for a line to repeat a position of its own.
 test "the search sees every draw by repetition that a game would, at any depth" {
   var rng = random.new(each(0..60))
-  game = after_shuffling(edit rng)
+  apart = board_of(["T...M|.....", ".....|.....", ".....|.....", ".....|t...."])
+  at_the_dish = board_of([".....|.....", ".t...|.....", "T....|....."])
+  game = after_shuffling(each(apart, at_the_dish), edit rng)
   depth = each(2, 4)
-  var search = Search { positions_left: max_positions }
+  var search = Search.new(game, max_positions)
   for move in game.position.moves() {
     next = played(game, move)
     expect search.score(next.position, depth, -unbounded, unbounded) == plain_score(next, depth)
