@@ -30,6 +30,12 @@ pub type App {
     @game.turns.last() is some(turn) and turn.move is :swing and not turn.before.is_shut
   }
 
+  // Nobody changes sides, or opponents, in the middle of a game.
+  claim every method { @player == old @player and @level == old @level }
+
+  // A notice never outlasts a move or an undo, so it can't hide what the next one brings.
+  claim every method { identical(@game, old @game) or @notice.is_empty() }
+
 // Whether `after` is `before` with just this move added.
 spec fn is_one_move_on(before: Game, move: Move, after: Game) -> Bool {
   after.turns == before.turns + [Turn { before: before.position, move }]
@@ -61,6 +67,8 @@ pub fn App.is_opponents_turn(self) -> Bool {
 
 // The cursor moves as the board is drawn, so it passes over the hinge, and stops at the edges.
 pub fn App.move_cursor(edit self, down: Int, right: Int) {
+  claim identical(@game, old @game)
+
   outward = if @cursor.half is :door { -right } else { right }
   if @cursor.slot + outward < 0 {
     @point_at(@cursor.facing())
@@ -70,12 +78,16 @@ pub fn App.move_cursor(edit self, down: Int, right: Int) {
 }
 
 pub fn App.point_at(edit self, square: Square) {
+  claim identical(@game, old @game)
+
   @cursor = square
   @notice.clear()
 }
 
 // Jumps to the held piece's next target, or else to the player's next piece.
 pub fn App.point_at_next(edit self) {
+  claim identical(@game, old @game)
+
   stops = if @held is none {
     squares.filter(square => @game.position.board.holds(square, @player))
   } else {
@@ -112,6 +124,8 @@ pub fn App.select(edit self) {
 }
 
 pub fn App.put_back(edit self) {
+  claim identical(@game, old @game)
+
   @held = none
   @notice.clear()
 }
@@ -159,11 +173,17 @@ fn App.play(edit self, move: Move) {
 }
 
 pub fn App.advance_slam(edit self, frame_count: Int) {
+  claim identical(@game, old @game)
+
   shown = @slam_frame else return
   @slam_frame = if shown + 1 < frame_count { shown + 1 } else { none }
 }
 
-pub fn App.skip_slam(edit self) { @slam_frame = none }
+pub fn App.skip_slam(edit self) {
+  claim identical(@game, old @game)
+
+  @slam_frame = none
+}
 
 // Takes back the player's last move, and the reply to it.
 pub fn App.undo(edit self) {
