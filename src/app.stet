@@ -106,6 +106,7 @@ pub fn App.targets(self) -> List<Square> {
 
 // Picks up the piece under the cursor, or puts the held one down there.
 pub fn App.select(edit self) {
+  claim never panics
   claim if old @held is some(from) {
     obeys(@player, :step(from, old @cursor), old @game, @game)
   } else {
@@ -131,6 +132,7 @@ pub fn App.put_back(edit self) {
 }
 
 pub fn App.swing_door(edit self) {
+  claim never panics
   claim obeys(@player, :swing, old @game, @game)
 
   @attempt(:swing)
@@ -187,6 +189,7 @@ pub fn App.skip_slam(edit self) {
 
 // Takes back the player's last move, and the reply to it.
 pub fn App.undo(edit self) {
+  claim never panics
   spec turns = old @game.turns
   claim if turns.find_last_where(turn => turn.before.turn == @player) is some(kept) {
     @game.turns == turns[..kept] and @game.position == turns[kept].before
