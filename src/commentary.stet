@@ -78,6 +78,13 @@ pub fn prompt(state: App) -> Prompt {
     result.text.starts_with("Careful!") == is_threatened(state.game.position)
   }
 
+  // Nobody is told that a game is over while it's still going on.
+  claim if state.notice.is_empty() and state.game.outcome() is none {
+    not result.text.starts_with("You win")
+      and not result.text.starts_with("You lose")
+      and not result.text.starts_with("A draw")
+  }
+
   if not state.notice.is_empty() { return Prompt { text: state.notice, tone: :warning } }
   if state.game.outcome() is some(outcome) { return verdict(outcome, state.player) }
   if state.is_opponents_turn() {

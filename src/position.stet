@@ -153,11 +153,9 @@ pub type Victory = butter | last_standing | boxed_in
 pub type Draw = both_dishes | repetition
 
 pub fn Position.has_butter(self, army: Army) -> Bool {
-  claim result == any half: Half {
-    half != army.home
-      and @board.at(Square { half, shelf: 1, slot: 4 }) is some(piece)
-      and piece.army == army
-  }
+  // The condiments are after the fridge's dish, and the leftovers are after the door's.
+  spec goal = Square { half: if army is :condiments { :fridge } else { :door }, shelf: 1, slot: 4 }
+  claim result == (@board.at(goal) is some(piece) and piece.army == army)
 
   @board.holds(army.other().dish(), army)
 }
