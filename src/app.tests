@@ -36,6 +36,14 @@ test "a piece is picked up and put down, and the opponent replies" {
   expect app.game.turns.size == 2 and app.is_players_turn()
 }
 
+test "the opponent plays at the level that was chosen" {
+  (level, seed) = (each(Level.mild, :tangy), u64(each(0..3)))
+  game = Game.new(Position { board: board_of(["..M..|..m..", "T..S.|.s..t"]) })
+  var app = App.new(:leftovers, level, seed, game), rng = random.new(seed)
+  app.let_opponent_move()
+  expect app.game.turns.last()?.move == opponent.choose(game, level, edit rng)
+}
+
 test "a move that's refused says why, and the piece stays in hand" {
   var app = started()
   app.select_at("c1")
