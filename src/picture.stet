@@ -189,7 +189,7 @@ fn draw_half(edit frame: Frame, scene: Scene, half: Half) {
 }
 
 fn draw_box(edit frame: Frame, left: Int, right: Int) {
-  line = "─".repeat(max(right - left - 1, 0))
+  line = "─".repeat(right - left - 1)
   frame.put(left, 0, "╭{line}╮", casing)
   frame.put(left, bottom, "╰{line}╯", casing)
   for row in 1..bottom {
