@@ -10,6 +10,14 @@ SPEC.md is a brief, so these were decided here. README.md has the rules that cam
 - **Does the door open by itself?** No. Opening takes a turn, and counts as moving the door.
 - **What if nobody reaches a dish?** A side with no pieces or no move loses, and the third time that
   a position comes up is a draw.
+- **Should a game with no progress end?** It doesn't, short of a repetition. Against a player who only
+  shuffles, Tangy has gone on for 1,000 turns. The alternative is a draw after so many turns with no
+  capture.
+- **Do shoves add up?** No. A piece that's shoved, and also run into, goes the farther of the two
+  distances. The alternative is their sum.
+- **Should a move that's typed during the opponent's turn count?** It's ignored in the pause before the
+  search. During the search it waits, and is then played on a board that the player hasn't seen. The
+  alternative is to ignore both, which needs the search to run beside the screen.
 
 ## Rules that must always hold
 1. Each door square meets exactly one shelf square, and that square meets it back.
@@ -32,6 +40,7 @@ SPEC.md is a brief, so these were decided here. README.md has the rules that cam
 - The menu keeps the current game until another starts. Nothing is saved on quitting.
 - The warning of a threat looks only one turn ahead. It counts a slam even just after the door has
   been opened, since the door will have rested by then.
+- A refusal takes the place of that warning until the next command.
 - The opponent takes a draw by repetition when it's behind, and avoids one when it's ahead. It sees
   such a draw as far ahead as it sees anything else, whichever side's move would make it.
 - Any key cuts a slam's animation short, and still does its usual job.

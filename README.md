@@ -5,8 +5,8 @@ door are besieging the leftovers on the shelves. Slam the door, shove the short,
 
     stet build && tmp/main
 
-It needs a terminal of at least 79 by 24 that shows Unicode. It uses 256 colors, or none with
-`NO_COLOR`. Choose an army and one of three opponents, and press Enter.
+It needs a terminal of at least 79 by 24 that shows Unicode. It looks best with 256 colors, makes do
+with 16, and uses none with `NO_COLOR`. Choose an army and one of three opponents, and press Enter.
 
 ## The rules
 Get any piece onto the other side's butter dish. The condiments go first. On your turn, do one thing:
@@ -63,28 +63,34 @@ in front of it, and shove that onto the dish with a piece of height 2.
   same door, equally free to move. Otherwise the game goes on. Nothing is played after the end.
 - Undoing a move gives back exactly the earlier game. Your undo goes back to just before your last
   move, if you've made one, and it's then your turn, even if the game had ended.
-- Playing or undoing a move in a game can't crash, unless memory runs out.
+- Your move, swing or undo can't crash, unless memory runs out. That doesn't cover drawing it, or the
+  opponent's search.
 
 **You and the opponent**
 - Putting a piece down, or swinging the door, plays just that move if it's your turn and the move is
   allowed, and otherwise leaves the game as it was. You only ever hold a piece of your own.
+- Moving the cursor, putting a piece back and watching a slam leave the game alone. Your army and your
+  opponent's level stay the same throughout a game.
 - Asked to move, the opponent makes one legal move if it's its turn, and otherwise none. Its search
   can't go on forever.
 - Unless the prompt is answering a refused command, it says truly whether a finished game was won, lost
-  or drawn. On your turn, it warns you exactly when the other side could win in one move, were you to
-  leave the board and the door alone.
+  or drawn, and gives no such verdict on an unfinished one. On your turn, it warns you exactly when the
+  other side could win in one move, were you to leave the board and the door alone. An answer to a
+  refused command never outlasts a move or an undo.
 
 The proofs stop at the commands and the prompt's text, so they don't cover the keys or the screen.
 Apart from the line on crashing, they say nothing about a call that crashes.
 
 ## What's only tested
 - The pieces' heights, where they start and who goes first.
-- That the opponent plays well, keeps to its budget, and takes a draw when it's behind but not when
-  it's ahead. Its search is compared with a plain one.
+- That the opponent plays well and at the chosen level, keeps to its budget, and takes a draw when
+  it's behind but not when it's ahead. Its search is compared with a plain one, which plays each line
+  out as a game.
 - The keys, the cursor, picking up a piece, the menu, pausing, and the other words on the screen, such
   as why a move was refused or how a game was won.
 - The picture, the marks for who would be shoved, and the slam's animation. Tests read generated
-  boards back from the picture. Colors aren't tested, apart from which squares are lit.
+  boards back from the picture. Of the colors, they check which squares are lit, and that between
+  slams nothing has the color of its background, but not how well it stands out.
 
 Slams are also compared with a separate model, on generated boards and in random games.
 
