@@ -213,6 +213,8 @@ pub fn App.undo(edit self) {
 
   while @game.turns.size > last {
     invariant last <= @game.turns.size <= turns.size and @game.turns == turns[..@game.turns.size]
+
+    // Each undo lands on the position that its turn began from.
     invariant @game.turns.size == turns.size or @game.position == turns[@game.turns.size].before
 
     @game.undo()
