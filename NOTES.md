@@ -1,20 +1,6 @@
 # Notes
 
 ## Open questions
-SPEC.md is a brief, so these were decided here. README.md has the rules that came of them.
-
-- **Which way is backward?** Away from the hinge, along the shelf, whoever owns the piece.
-- **Do friends shove each other?** Yes. The spec says only that taller pieces shove shorter ones.
-- **Is crossing a move, or part of shutting the door?** A move, since pieces "can" cross. After it, a
-  piece's "own half" is the one that it stands on.
-- **Does the door open by itself?** No. Opening takes a turn, and counts as moving the door.
-- **What if nobody reaches a dish?** A side with no pieces or no move loses, and the third time that
-  a position comes up is a draw.
-- **Should a game with no progress end?** It doesn't, short of a repetition. Against a player who only
-  shuffles, Tangy has gone on for 1,000 turns. The alternative is a draw after so many turns with no
-  capture.
-- **Do shoves add up?** No. A piece that's shoved, and also run into, goes the farther of the two
-  distances. The alternative is their sum.
 - **Should a move that's typed during the opponent's turn count?** It's ignored in the pause before the
   search. During the search it waits, and is then played on a board that the player hasn't seen. The
   alternative is to ignore both, which needs the search to run beside the screen.
@@ -32,6 +18,14 @@ SPEC.md is a brief, so these were decided here. README.md has the rules that cam
 8. An undo gives back exactly the earlier game, so what was taken back doesn't count as a repeat.
 
 ## Other rules that a player would notice
+- Backward is away from the hinge, along the shelf, whoever owns the piece. Friends shove each
+  other too.
+- Shoves don't add up. A piece that's shoved, and also run into, goes the farther of the two distances.
+- Crossing is a move, and not part of shutting the door. After it, a piece's "own half" is the one that
+  it stands on.
+- The door doesn't open by itself. Opening takes a turn, and counts as moving the door.
+- If nobody reaches a dish, a side with no pieces or no move loses, and the third time that a position
+  comes up is a draw. There's no draw for lack of progress, however long a game goes without a capture.
 - A piece may stand on its own dish to guard it.
 - Pieces still move by their patterns while the door is shut. Nobody is shoved again until it has
   been opened and shut.
