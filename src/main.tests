@@ -3,6 +3,8 @@ import sockets { FakeSignals }
 import system { FakeEnv, FakeLog, FakeStdin, FakeStdout }
 import unix { FakeTerminal }
 import extra/tui
+import ./board { Board }
+import ./screens { flat_board }
 
 with Env = FakeEnv.new(),
   Log = FakeLog.new(),
@@ -38,13 +40,15 @@ test "it says so if there's no terminal" {
   expect main() == 1 and Log.lines.any(line => line.contains("can't use the terminal"))
 }
 
-// Types each text at its time and then Ctrl-C, and returns what the terminal showed last.
-fn screen_after(typed: [(Duration, Str)]) -> Text {
+// Types each text at its time and then Ctrl-C, and returns what the terminal showed last. The
+// opponent has the same luck whenever it has the same seed.
+fn screen_after(typed: [(Duration, Str)], seed: u64 = 1) -> Text {
   Stdout.out.clear()
   for (time, text) in typed { Stdin.after(time, text) }
   (last_time, _) = typed.last() else panic("something is typed")
   Stdin.after(last_time + 100ms, "\x03")
-  expect main() == 130
+  var state = Pages.new(seed)
+  expect run_on_screen(edit state) == :interrupted
 
   var screen = tui.Pane.new(80, 24, 0)
   (while_running, _) = Stdout.out.cut_bytes("\x1b[?1049l")
@@ -71,4 +75,36 @@ test "two keys do the same whether they arrive together or apart" {
   pick_up_a_piece = "\r\r"
   expect screen_after([(1s, pick_up_a_piece), (2s, "{first}{second}")])
     == screen_after([(1s, pick_up_a_piece), (1.9s, first), (2s, second)])
+}
+
+// These keys, typed at 1s, start a game as the condiments against Fiery, and move B2 to C2.
+const opening = "oo\r\rh\r"
+
+// The search begins after a pause, and takes no simulated time. So keys that arrive as it begins
+// are waiting when it ends, like those that a person types during it.
+const in_search = 1.45s
+const after_reply = in_search + 5ms
+
+test "d typed during the search swings nothing, and a fresh d does at once" {
+  run_as_written()
+  replied = screen_after([(1s, opening), (in_search, "")])
+  expect replied.contains("Your turn.") and replied.contains("They moved")
+  expect screen_after([(1s, opening), (in_search, "d")]) == replied
+  expect screen_after([(1s, opening), (in_search, "d"), (after_reply, "dx")])
+    .contains("You slammed the door.")
+}
+
+test "a whole move typed during the search only moves the cursor" {
+  run_as_written()
+  screen = screen_after([(1s, opening), (in_search, "lj\rh\r")])
+  expect screen.contains("Your turn.") and screen.contains("They moved")
+  expect screen.contains("C3: Empty") and not screen.contains("▲")
+}
+
+test "an undo or a new game during the search leaves no reply, and a d after it plays nothing" {
+  run_as_written()
+  screen = screen_after([(1s, opening), (in_search, each("u", "n\r", "ud", "n\rd")), (5s, "")])
+  expect flat_board(screen.cut('\n').1 else panic("it has a title")) == Board.start()
+  expect screen.contains("Your turn.") and screen.contains("The door is open. Shutting it")
+  expect not screen.contains("They ")
 }
