@@ -108,3 +108,40 @@ test "an undo or a new game during the search leaves no reply, and a d after it 
   expect screen.contains("Your turn.") and screen.contains("The door is open. Shutting it")
   expect not screen.contains("They ")
 }
+
+type KeyNumber = Int where 0 <= it < keys.size
+
+// The keys that are left without Enter, Space and d on the board, which is where they start.
+fn without_moves(typed: [Text]) -> Text {
+  var kept = "", in_menu = false, in_rules = false
+  for key in typed {
+    if in_menu or in_rules or key is not "\r" | " " | "d" { kept.add(key) }
+    if key == "?" {
+      in_rules = not in_rules
+    } else if in_rules {
+      in_rules = key != "\x1b"
+    } else {
+      in_menu = if in_menu { key is not "\r" | " " | "\x1b" } else { key == "n" }
+    }
+  }
+
+  kept
+}
+
+test "keys typed during the search make no move, and otherwise do what they would after it" (
+  numbers: List<KeyNumber>,
+  seed: u64,
+) {
+  run_as_written()
+  start = each("\r\rh\r", "a\r")  // The opponent either answers a move, or opens.
+  typed = numbers.map(number => keys[number])
+  expect screen_after([(1s, start), (in_search, typed.join("")), (after_reply, "")], seed)
+    == screen_after([(1s, start), (after_reply, without_moves(typed))], seed)
+}
+
+test "no move is played from behind more input than one read returns" {
+  run_as_written()
+  junk = each("x", "\x1b[<64;5;5M").repeat(5000)  // The second is the mouse's wheel.
+  expect screen_after([(1s, "a\r"), (in_search, "{junk}dj"), (after_reply, "")])
+    == screen_after([(1s, "a\r"), (after_reply, "j")])
+}
