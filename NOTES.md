@@ -1,9 +1,7 @@
 # Notes
 
 ## Open questions
-- **Should a move that's typed during the opponent's turn count?** It's ignored in the pause before the
-  search. During the search it waits, and is then played on a board that the player hasn't seen. The
-  alternative is to ignore both, which needs the search to run beside the screen.
+None.
 
 ## Rules that must always hold
 1. Each door square meets exactly one shelf square, and that square meets it back.
@@ -16,6 +14,7 @@
 7. A game ends only in the ways that README.md lists, and the side to move in an unfinished game
    always has a move.
 8. An undo gives back exactly the earlier game, so what was taken back doesn't count as a repeat.
+9. No move of mine is played from keys that I typed during the opponent's turn.
 
 ## Other rules that a player would notice
 - Backward is away from the hinge, along the shelf, whoever owns the piece. Friends shove each
@@ -37,7 +36,11 @@
 - A refusal takes the place of that warning until the next command.
 - The opponent takes a draw by repetition when it's behind, and avoids one when it's ahead. It sees
   such a draw as far ahead as it sees anything else, whichever side's move would make it.
-- Any key cuts a slam's animation short, and still does its usual job.
-- Keys wait while the opponent searches, which takes Fiery up to about a second.
+- Enter, Space and `d`, typed on the board during the opponent's turn, are dropped. Once its reply is
+  on the screen they count at once, and a slam is on the screen from its first frame.
+- Other keys wait while the opponent searches, which takes Fiery up to about a second, and then do
+  their jobs in order. So do Enter and Space in the menu. A waiting `u` or `n` doesn't make a move that
+  was typed behind it count.
+- Any key that isn't dropped cuts a slam's animation short, and still does its usual job.
 - Keys do the same however quickly they're typed, so Alt and a letter count as Esc and that letter.
 - A terminal that's too small pauses the game.

@@ -45,6 +45,8 @@ in front of it, and shove that onto the dish with a piece of height 2.
 | `u` | Take back your last move |
 | `n`, `?`, `q` | New game, rules, quit |
 
+On the board, Enter, Space and `d` do nothing during the opponent's turn, until its reply is shown.
+
 ## What's proved
 **The board**
 - Each door square meets exactly one shelf square, which meets it back.
@@ -88,6 +90,8 @@ Apart from the line on crashing, they say nothing about a call that crashes.
   out as a game.
 - The keys, the cursor, picking up a piece, the menu, pausing, and the other words on the screen, such
   as why a move was refused or how a game was won.
+- That keys typed during the opponent's search make no move, and that no other key is lost. Generated
+  keys are compared with the same keys typed after the reply.
 - The picture, the marks for who would be shoved, and the slam's animation. Tests read generated
   boards back from the picture. Of the colors, they check which squares are lit, and that between
   slams nothing has the color of its background, but not how well it stands out.

@@ -7,6 +7,7 @@ import screen_io { ScreenIo }
 import terminal
 import extra/term_ui as ui
 import ./pages { Pages }
+import ./type_ahead { Backlog, Keyboard, TypeAhead }
 
 // The Fridge Door Siege, a game against the computer.
 data Options is cli.Cli {}
@@ -21,9 +22,13 @@ const screen_options = ui.Options { uses_alt: false }
 // Takes over the terminal, runs the view until it ends, and then puts the terminal back.
 fn run_on_screen(edit state: Pages) -> ui.Ending {
   (ending, received) = terminal.full_screen(time_to_stop, screen => with ScreenIo = screen.io() {
-    ui.run(edit state, screen_options, (edit draft, edit provider) => with ui.View = edit provider {
-      pages.show(edit draft)
-    })
+    with TypeAhead = Backlog.new(), ScreenIo = Keyboard {} {
+      ui.run(
+        edit state,
+        screen_options,
+        (edit draft, edit provider) => with ui.View = edit provider { pages.show(edit draft) },
+      )
+    }
   })
 
   // If a signal stopped the program, it exits by that signal once main has returned.

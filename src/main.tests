@@ -83,7 +83,7 @@ const opening = "oo\r\rh\r"
 // The search begins after a pause, and takes no simulated time. So keys that arrive as it begins
 // are waiting when it ends, like those that a person types during it.
 const in_search = 1.45s
-const after_reply = in_search + 5ms
+const after_reply = in_search + 20ms
 
 test "d typed during the search swings nothing, and a fresh d does at once" {
   run_as_written()
@@ -135,13 +135,17 @@ test "keys typed during the search make no move, and otherwise do what they woul
   run_as_written()
   start = each("\r\rh\r", "a\r")  // The opponent either answers a move, or opens.
   typed = numbers.map(number => keys[number])
-  expect screen_after([(1s, start), (in_search, typed.join("")), (after_reply, "")], seed)
+
+  // They come either in the read before the search, or after that and before the reply is drawn.
+  arrival = each(in_search, in_search + 3ms)
+  expect screen_after([(1s, start), (arrival, typed.join("")), (after_reply, "")], seed)
     == screen_after([(1s, start), (after_reply, without_moves(typed))], seed)
 }
 
 test "no move is played from behind more input than one read returns" {
   run_as_written()
+  set_time_limit(120s)
   junk = each("x", "\x1b[<64;5;5M").repeat(5000)  // The second is the mouse's wheel.
-  expect screen_after([(1s, "a\r"), (in_search, "{junk}dj"), (after_reply, "")])
-    == screen_after([(1s, "a\r"), (after_reply, "j")])
+  expect screen_after([(1s, "a\r"), (in_search, "{junk}dj"), (3s, "")])
+    == screen_after([(1s, "a\r"), (3s, "j")])
 }

@@ -1,9 +1,14 @@
+import ./type_ahead { Backlog, TypeAhead }
+
+with TypeAhead = Backlog.new()
+
 type Player { pages: Pages = Pages.new(1), session: ui.Session = ui.Session.new((80, 24)) }
 
 // Returns the text on the screen after these keys are typed.
 fn Player.press(edit self, keys: Str) -> Text {
   @session.send_keys(keys, uses_alt: false)
   frame = @session.render((edit provider) => with ui.View = edit provider { show(edit @pages) })
+  TypeAhead.thaw([])  // The frame has been drawn, and no keys were waiting.
   frame.text()
 }
 

@@ -5,6 +5,7 @@ import ./app { App }
 import ./commentary { Tone }
 import ./picture { Scene }
 import ./position { Position }
+import ./type_ahead { TypeAhead }
 
 // The title, the board and the status lines.
 pub const height = 1 + picture.height + 5
@@ -16,6 +17,12 @@ const frame_time = 45ms
 // This runs again after every key or timer, so change the state only inside a handler, such as
 // `if ui.is_pressed(…)` or `if ui.every(…)`.
 pub fn show(edit state: App) {
+  // A key that could make a move is dropped if it was typed before the opponent's reply was drawn.
+  // This comes first, so that it doesn't cut the reply's slam short either.
+  if TypeAhead.is_stale() {
+    ui.intercept_keys(event => event is :key(:enter | :char(' ' | 'd'), _))
+  }
+
   if state.slam_frame is some(frame_number) and state.game.turns.last() is some(turn) {
     show_slam(turn.before, frame_number)
     if ui.every("slam", frame_time) { state.advance_slam(picture.slam_frames) }
@@ -45,6 +52,7 @@ fn show_position(edit state: App) {
   ui.canvas(height: :fixed(picture.height), (edit frame) => picture.draw(edit frame, scene(state)))
   ui.column(padding: (1, 0), () => status_lines(state))
   if state.is_opponents_turn() and ui.every("reply", pause_before_reply) {
+    TypeAhead.freeze()
     state.let_opponent_move()
   }
 }

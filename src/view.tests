@@ -6,6 +6,9 @@ import ./game { Game }
 import ./opponent
 import ./position { Move }
 import ./screens { flat_board, folded_board, squares_marked }
+import ./type_ahead { Backlog }
+
+with TypeAhead = Backlog.new()
 
 const up = "\x1b[A"
 const down = "\x1b[B"
@@ -21,6 +24,7 @@ type Table {
 fn Table.press(edit self, keys: Str) -> Text {
   @session.send_keys(keys, uses_alt: false)
   frame = @session.render((edit provider) => with ui.View = edit provider { show(edit @state) })
+  TypeAhead.thaw([])  // The frame has been drawn, and no keys were waiting.
   frame.text()
 }
 
@@ -181,8 +185,25 @@ test "a good player wins a whole game by keys, with either army" {
 test "the opponent replies to a move that was typed ahead, after an undo" {
   var table = Table {}
   _ = table.press("\rl\r")
-  table.session.advance(pause_before_reply)
+  table.session.advance(pause_before_reply - 1ms)
   _ = table.press("uh\rl\r")
   _ = table.wait(pause_before_reply)
   expect table.state.game.turns.size == 2
+}
+
+test "a move typed during the search isn't played, even after an undo" {
+  var table = Table {}
+  _ = table.press("\rl\r")
+  table.session.advance(pause_before_reply)
+  _ = table.press("uh\rl\r")
+  expect table.state.game.turns.is_empty() and table.state.held is none
+}
+
+test "a key that's dropped doesn't cut the opponent's slam short" {
+  game = Game.new(Position { board: board_of(["....T|s....", "..T..|..S.."]) })
+  var table = Table { state: App.new(:leftovers, :mild, 1, game) }
+  _ = table.press("")
+  table.session.advance(pause_before_reply)
+  _ = table.press(each("\r", " ", "d"))
+  expect table.state.slam_frame == 0
 }

@@ -15,6 +15,23 @@ fn wait_for(terminal: net.Conn, edit screen: tui.Pane, text: Str) {
   }
 }
 
+// Types Enter and j just after the opponent's pause, with the cursor on the dumpling on b2.
+fn check_typing_in_search(terminal: net.Conn, edit screen: tui.Pane) {
+  _ = tasks.sleep(500ms)
+  terminal.add("\rj".bytes)
+
+  while (tasks.limit_waits(20ms, () => terminal.next()) catch _ { none }) is some(output) {
+    _ = screen.push(output)
+  }
+
+  // If this script was held up until the reply was drawn, Enter rightly counts.
+  was_in_time = screen.frame(0).text().contains("thinking")
+  wait_for(terminal, edit screen, "b3: Your dumpling")
+  if was_in_time and screen.frame(0).text().contains("▲") {
+    panic("Enter picked up a piece during the search")
+  }
+}
+
 fn main() {
   program = settings.program("PROGRAM") else panic("PROGRAM isn't set")
   options = exec.Start {
@@ -37,7 +54,7 @@ fn main() {
   // The slowest thing that the program does is the strongest level's search.
   terminal.add("naoo\r".bytes)
   wait_for(terminal, edit screen, "Condiments (Fiery)")
-  wait_for(terminal, edit screen, "Your turn.")
+  check_typing_in_search(terminal, edit screen)
   terminal.add("q".bytes)
 
   // Read to the end, since it can't end while the terminal's buffer is full.
