@@ -1,5 +1,6 @@
 import colors { ColorSupport }
-import extra/tui
+import extra/tui { Run }
+import ./contrast { contrast, runs_shown }
 import ./diagrams { board_of, square }
 import ./screens { flat_board, folded_board, warning_at }
 
@@ -42,21 +43,18 @@ test "the last move's squares are lit, and no others" {
   expect squares.filter(at => lit.background(at) != plain.background(at)) == lit.trail
 }
 
+fn runs_of(scene: Scene, palette: ColorSupport) -> List<Run> {
+  var frame = Frame.new((width, height))
+  draw(edit frame, scene)
+  runs_shown(frame, palette)
+}
+
 // The text that a terminal with these colors would show in the color of its own background.
 fn invisible_text(scene: Scene, palette: ColorSupport) -> Text {
-  var frame = Frame.new((width, height)), hidden = ""
-  draw(edit frame, scene)
-  for row in frame.runs() {
-    var terminal = tui.Pane.new(width, 1, 0)
-    _ = terminal.push(tui.format_runs(row, palette))
-    for run in terminal.row(0) {
-      if run.style.color is not :usual and run.style.color == run.style.background {
-        hidden.add(run.text.trim())
-      }
-    }
-  }
-
-  hidden
+  runs_of(scene, palette)
+    .filter(run => run.style.color is not :usual and run.style.color == run.style.background)
+    .map(run => run.text.trim())
+    .join("")
 }
 
 test "a mustard that's picked up can be seen on a terminal with 16 colors" {
@@ -66,6 +64,32 @@ test "a mustard that's picked up can be seen on a terminal with 16 colors" {
 test "nothing in any scene has the color of its background, with 16 colors or 256" (scene: Scene) {
   lit = Scene { ..scene, trail: each(scene.trail, squares) }
   expect invisible_text(lit, each(:ansi16, :ansi256)) == ""
+}
+
+// Whether this is part of a piece, which includes its height, or a dot or a shove's mark.
+fn must_be_legible(run: Run) -> Bool {
+  run.style.reverse
+    or run.text.replace("▁▄▄▄▁", "").chars.any(char => "▟▙▗▖█▄▜▛●▲‹›«»✗".char_list().has(char))
+}
+
+fn too_faint(runs: [Run]) -> List<Text> {
+  runs
+    .filter(run => must_be_legible(run) and contrast(run.style) < 3.0)
+    .map(run => "{run.text.trim()} at {contrast(run.style).to_fixed(1)}")
+}
+
+test "the pieces and dots can be read when the sachet on B2 is picked up" {
+  targets = ["A1", "A2", "A3", "C2", "C3"].map(square)
+  runs =
+    runs_of(Scene { position: Position {}, held: square("B2"), targets }, each(:ansi16, :ansi256))
+  expect runs.count(run => run.style.reverse) == 14 and runs.sum(run => run.text.count("●")) == 5
+  expect too_faint(runs) == []
+}
+
+test "a ketchup that has just moved can be read with the door shut" {
+  position = Position { is_shut: true }.after(:step(square("E2"), square("D2")))
+  scene = Scene { position, trail: [square("E2"), square("D2")] }
+  expect too_faint(runs_of(scene, each(:ansi16, :ansi256))) == []
 }
 
 test "every piece of any board is drawn" (position: Position) {
