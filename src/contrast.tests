@@ -45,7 +45,7 @@ test "ratios that were measured by hand come out the same" {
 }
 
 // xterm brightens the first eight colors in bold text, and some terminals don't, so both count.
-fn inks(style: Style) -> List<Int> {
+pub fn inks(style: Style) -> List<Int> {
   number = number_of(style.color)
   if style.bold and number < 8 { [number, number + 8] } else { [number] }
 }

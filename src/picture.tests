@@ -1,6 +1,6 @@
 import colors { ColorSupport }
 import extra/tui { Run }
-import ./contrast { contrast, runs_shown }
+import ./contrast { contrast, inks, runs_shown }
 import ./diagrams { board_of, square }
 import ./screens { flat_board, folded_board, warning_at }
 
@@ -90,6 +90,79 @@ test "a ketchup that has just moved can be read with the door shut" {
   position = Position { is_shut: true }.after(:step(square("E2"), square("D2")))
   scene = Scene { position, trail: [square("E2"), square("D2")] }
   expect too_faint(runs_of(scene, each(:ansi16, :ansi256))) == []
+}
+
+fn board_full_of(door: Piece, fridge: Piece) -> Board {
+  var full = Board {}
+  for at in squares {
+    full.put(at, if at.half is :door { door } else { fridge })
+  }
+
+  full
+}
+
+fn each_piece() -> Piece { Piece { army: each(Army.all), rank: each(Rank.all) } }
+
+// Where the heights differ, every piece on one half has a shove's mark.
+test "every piece, dot and shove mark is 3 to 1 on every square, lit or not, in either light" {
+  pieces = board_full_of(each_piece(), Piece { army: :leftovers, rank: :medium })
+  scene = Scene {
+    position: Position { board: pieces, is_shut: each(false, true) },
+    targets: each([], squares),
+    trail: each([], squares),
+  }
+
+  expect too_faint(runs_of(scene, each(:ansi16, :ansi256))) == []
+}
+
+test "the pieces, dots and shove marks of any scene are 3 to 1" (scene: Scene) {
+  expect too_faint(runs_of(scene, each(:ansi16, :ansi256))) == []
+}
+
+test "the pieces are 3 to 1 in the menu's lineup" {
+  var frame = Frame.new(lineup_size)
+  draw_lineup(edit frame, each(Army.all))
+  runs = runs_shown(frame, each(:ansi16, :ansi256))
+  expect runs.count(run => run.style.reverse) == Rank.all.size and too_faint(runs) == []
+}
+
+test "the pieces are 3 to 1 throughout a slam" {
+  var frame = Frame.new((width, height))
+  draw_slam(edit frame, Position {}, each(0..slam_frames))
+  expect too_faint(runs_shown(frame, each(:ansi16, :ansi256))) == []
+}
+
+fn army_inks(army: Army, is_shut: Bool, palette: ColorSupport) -> Set<Int> {
+  var found = Set<Int>()
+  for rank in Rank.all {
+    position = Position {
+      board: board_full_of(Piece { army, rank }, Piece { army, rank }),
+      is_shut,
+    }
+
+    for run in runs_of(Scene { position, trail: [square("B2")] }, palette) {
+      if must_be_legible(run) { found.extend(inks(run.style)) }
+    }
+  }
+
+  found
+}
+
+test "the armies never share a color on one board" {
+  (is_shut, palette) = (each(false, true), each(ColorSupport.ansi16, :ansi256))
+  expect not army_inks(:condiments, is_shut, palette)
+    .has_any(army_inks(:leftovers, is_shut, palette))
+}
+
+fn backgrounds(scene: Scene, palette: ColorSupport) -> List<Color> {
+  runs_of(scene, palette).filter(must_be_legible).map(run => run.style.background)
+}
+
+test "a lit square has a color that no unlit one has" {
+  plain = Scene { position: Position { is_shut: each(false, true) }, targets: squares }
+  palette = each(ColorSupport.ansi16, :ansi256)
+  unlit = backgrounds(plain, palette)
+  expect not backgrounds(Scene { ..plain, trail: squares }, palette).any(lit => unlit.has(lit))
 }
 
 test "every piece of any board is drawn" (position: Position) {
