@@ -43,4 +43,7 @@ None.
   was typed behind it count.
 - Any key that isn't dropped cuts a slam's animation short, and still does its usual job.
 - Keys do the same however quickly they're typed, so Alt and a letter count as Esc and that letter.
+- Every piece, its printed height, every dot and every shove mark has a WCAG contrast ratio of at least
+  3 to 1 against what's behind it, with 16 colors or 256, in xterm's default palette. The two armies
+  never share a color on one board, and a lit square's color differs from an unlit one's.
 - A terminal that's too small pauses the game.

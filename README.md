@@ -93,8 +93,10 @@ Apart from the line on crashing, they say nothing about a call that crashes.
 - That keys typed during the opponent's search make no move, and that no other key is lost. Generated
   keys are compared with the same keys typed after the reply.
 - The picture, the marks for who would be shoved, and the slam's animation. Tests read generated
-  boards back from the picture. Of the colors, they check which squares are lit, and that between
-  slams nothing has the color of its background, but not how well it stands out.
+  boards back from the picture.
+- The colors, with 16 and with 256, in xterm's default palette. Every piece, height, dot and shove mark
+  has a contrast of at least 3 to 1 on every square, the armies share no color, and lit squares differ
+  from unlit ones. The shelves, dishes and cursor are only checked to differ from their backgrounds.
 
 Slams are also compared with a separate model, on generated boards and in random games.
 

@@ -1,8 +1,9 @@
 // Draws the board, laid flat with the door on the left and the hinge in the middle.
 //
 // Every mark has its own shape as well as its own color, so the game can be played with NO_COLOR.
-// A terminal with 16 colors gets the nearest of those, so a color has to differ from its background
-// even then.
+// A terminal with 16 colors gets the nearest of those. With 16 or 256, a piece, a dot or a shove's
+// mark needs a contrast of 3 to 1 with its square. With 16, that leaves red, blue and black while
+// the light is on, and rules them out on a lit square while it's off.
 import extra/tui { Color, Frame, Style }
 import ./board { Army, Board, Half, Piece, Rank, Square, shelf_count, slot_count, squares }
 import ./position { Position }
@@ -38,18 +39,23 @@ table Light | plain: u8 | checked: u8 | marked: u8 | shelf: u8 | dish: u8 | ink:
 }
 
 table piece_color(light: Light, army: Army, rank: Rank) -> u8 {
-  :on  | :condiments | :short  => 130
-  :on  | :condiments | :medium => 136
+  :on  | :condiments | :short  => 88
+  :on  | :condiments | :medium => 166
   :on  | :condiments | :tall   => 160
-  :on  | :leftovers  | :short  => 29
-  :on  | :leftovers  | :medium => 31
-  :on  | :leftovers  | :tall   => 25
-  :off | :condiments | :short  => 209
-  :off | :condiments | :medium => 220
-  :off | :condiments | :tall   => 203
+  :on  | :leftovers  | :short  => 27
+  :on  | :leftovers  | :medium => 61
+  :on  | :leftovers  | :tall   => 19
+  :off | :condiments | :short  => 222
+  :off | :condiments | :medium => 226
+  :off | :condiments | :tall   => 214
   :off | :leftovers  | :short  => 79
   :off | :leftovers  | :medium => 81
-  :off | :leftovers  | :tall   => 75
+  :off | :leftovers  | :tall   => 152
+}
+
+table dot_color(light: Light) -> Color {
+  :on  => :numbered(16)
+  :off => :numbered(47)
 }
 
 // A piece is as many rows tall as its height, which is printed in the middle of its last row.
@@ -93,8 +99,9 @@ pub fn draw(edit frame: Frame, scene: Scene) {
     for coming in shove.shoves(scene.position.board) { draw_warning(edit frame, scene, coming) }
   }
 
-  for target in scene.targets { mark(edit frame, scene, target, 3, 1, "●", :numbered(35)) }
-  if scene.held is some(held) { mark(edit frame, scene, held, 3, 3, "▲", :numbered(35)) }
+  dot = dot_color(scene.light())
+  for target in scene.targets { mark(edit frame, scene, target, 3, 1, "●", dot) }
+  if scene.held is some(held) { mark(edit frame, scene, held, 3, 3, "▲", dot) }
   if scene.cursor is some(cursor) {
     draw_corners(edit frame, scene, cursor, ["┏", "┓", "┗", "┛"], scene.light().ink)
     draw_corners(edit frame, scene, cursor.facing(), ["╭", "╮", "╰", "╯"], scene.light().faint)
