@@ -207,3 +207,25 @@ test "a key that's dropped doesn't cut the opponent's slam short" {
   _ = table.press(each("\r", " ", "d"))
   expect table.state.slam_frame == 0
 }
+
+const threat = "Careful! They threaten to win on their next turn."
+
+// These keys pick up the piece on B4, and try to put it on e4.
+const too_far = "jj\rllllll\r"
+
+fn smallest_table(start: Position) -> Table {
+  Table { state: App.new(start.turn, :mild, 1, Game.new(start)), session: ui.Session.new((79, 24)) }
+}
+
+test "a refusal and the warning are on the screen together" {
+  board = board_of([".s...|.....", ".....|.....", ".....|.....", "...S.|....."])
+  var table = smallest_table(Position { board, is_shut: true })
+  expect table.press(too_far).contains(each("That piece doesn't move that way.", threat, "q quit"))
+}
+
+test "a refusal brings no warning if there's no threat" {
+  var table = smallest_table(Position {})
+  screen = table.press(too_far)
+  expect screen.contains("That piece doesn't move that way.") and not screen.contains("Careful!")
+  expect screen.contains("e4: Empty")
+}
