@@ -74,6 +74,11 @@ pub fn prompt(state: App) -> Prompt {
     result == verdict(outcome, state.player)
   }
 
+  // Nothing hides a threat.
+  claim if state.is_players_turn() and is_threatened(state.game.position) {
+    result.text.starts_with("Careful! They threaten to win")
+  }
+
   claim if state.notice.is_empty() and state.is_players_turn() {
     result.text.starts_with("Careful!") == is_threatened(state.game.position)
   }

@@ -1,6 +1,6 @@
 // A Session runs the view with no terminal.
 import random
-import ./board { Army, Board, Square }
+import ./board { Army, Board, Piece, Square }
 import ./diagrams { board_of, square }
 import ./game { Game }
 import ./opponent
@@ -228,4 +228,33 @@ test "a refusal brings no warning if there's no threat" {
   screen = table.press(too_far)
   expect screen.contains("That piece doesn't move that way.") and not screen.contains("Careful!")
   expect screen.contains("e4: Empty")
+}
+
+type Command = point(Square) | select | put_back | swing | undo
+
+test "whatever the player tries, a threat and any refusal are both on the screen" (
+  start: Position,
+  commands: List<Command>,
+) {
+  // Their short piece is next to the player's empty dish.
+  dish = start.turn.dish()
+  var position = start
+  position.board.put(start.turn.other().dish(), none)
+  position.board.put(dish, none)
+  position.board.put(Square { ..dish, shelf: 0 }, Piece { army: start.turn.other(), rank: :short })
+
+  var table = smallest_table(position)
+  for command in commands {
+    match command {
+      :point(at) => table.state.point_at(at)
+      :select => table.state.select()
+      :put_back => table.state.put_back()
+      :swing => table.state.swing_door()
+      :undo => table.state.undo()
+    }
+
+    screen = table.press("")
+    expect screen.contains(table.state.notice)
+    expect screen.contains(threat) == table.state.is_players_turn()
+  }
 }
