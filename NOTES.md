@@ -15,6 +15,7 @@ None.
    always has a move.
 8. An undo gives back exactly the earlier game, so what was taken back doesn't count as a repeat.
 9. No move of mine is played from keys that I typed during the opponent's turn.
+10. Whenever the board is waiting for my move and they threaten to win, the screen says so.
 
 ## Other rules that a player would notice
 - Backward is away from the hinge, along the shelf, whoever owns the piece. Friends shove each
@@ -32,8 +33,10 @@ None.
 - Undo also takes back the opponent's reply, and works after the game has ended.
 - The menu keeps the current game until another starts. Nothing is saved on quitting.
 - The warning of a threat looks only one turn ahead. It counts a slam even just after the door has
-  been opened, since the door will have rested by then.
-- A refusal takes the place of that warning until the next command.
+  been opened, since the door will have rested by then. After their slam, it appears as soon as the
+  animation ends or is cut short.
+- A refusal lasts until the next command. While there's a warning, it takes the place of the line about
+  the square under the cursor, and otherwise that of the prompt.
 - The opponent takes a draw by repetition when it's behind, and avoids one when it's ahead. It sees
   such a draw as far ahead as it sees anything else, whichever side's move would make it.
 - Enter, Space and `d`, typed on the board during the opponent's turn, are dropped. Once its reply is

@@ -75,10 +75,11 @@ On the board, Enter, Space and `d` do nothing during the opponent's turn, until 
   opponent's level stay the same throughout a game.
 - Asked to move, the opponent makes one legal move if it's its turn, and otherwise none. Its search
   can't go on forever.
-- Unless the prompt is answering a refused command, it says truly whether a finished game was won, lost
-  or drawn, and gives no such verdict on an unfinished one. On your turn, it warns you exactly when the
-  other side could win in one move, were you to leave the board and the door alone. An answer to a
-  refused command never outlasts a move or an undo.
+- On your turn, the prompt warns you whenever the other side could win in one move, were you to leave
+  the board and the door alone, even if a command has just been refused.
+- Unless a command has just been refused, the prompt gives no false warning on your turn, says truly
+  whether a finished game was won, lost or drawn, and gives no such verdict on an unfinished one. An
+  answer to a refused command never outlasts a move or an undo.
 
 The proofs stop at the commands and the prompt's text, so they don't cover the keys or the screen.
 Apart from the line on crashing, they say nothing about a call that crashes.
@@ -90,6 +91,7 @@ Apart from the line on crashing, they say nothing about a call that crashes.
   out as a game.
 - The keys, the cursor, picking up a piece, the menu, pausing, and the other words on the screen, such
   as why a move was refused or how a game was won.
+- That the warning and a refusal are both on a screen of 79 by 24.
 - That keys typed during the opponent's search make no move, and that no other key is lost. Generated
   keys are compared with the same keys typed after the reply.
 - The picture, the marks for who would be shoved, and the slam's animation. Tests read generated

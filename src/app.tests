@@ -54,7 +54,7 @@ test "a move that's refused says why, and the piece stays in hand" {
   expect app.game.turns.is_empty()
 }
 
-test "a refusal lasts only until the next command, so that it hides no warning or result" {
+test "a refusal lasts only until the next command" {
   var app = started()
   app.select_at("c1")
   expect not app.notice.is_empty()

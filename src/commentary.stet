@@ -69,12 +69,12 @@ pub data Prompt { text: Text, tone: Tone = :calm }
 
 // What the player most needs to know now.
 pub fn prompt(state: App) -> Prompt {
-  // Unless a command has just been refused, the player is told the result, or of any threat.
+  // Unless a command has just been refused, the player is told the result.
   claim if state.notice.is_empty() and state.game.outcome() is some(outcome) {
     result == verdict(outcome, state.player)
   }
 
-  // Nothing hides a threat.
+  // Nothing hides a threat, and there are no false alarms.
   claim if state.is_players_turn() and is_threatened(state.game.position) {
     result.text.starts_with("Careful! They threaten to win")
   }
@@ -90,14 +90,14 @@ pub fn prompt(state: App) -> Prompt {
       and not result.text.starts_with("A draw")
   }
 
+  if state.is_players_turn() and is_threatened(state.game.position) {
+    return Prompt { text: "Careful! They threaten to win on their next turn.", tone: :bad }
+  }
+
   if not state.notice.is_empty() { return Prompt { text: state.notice, tone: :warning } }
   if state.game.outcome() is some(outcome) { return verdict(outcome, state.player) }
   if state.is_opponents_turn() {
     return Prompt { text: "The {state.player.other().title} are thinking…" }
-  }
-
-  if is_threatened(state.game.position) {
-    return Prompt { text: "Careful! They threaten to win on their next turn.", tone: :bad }
   }
 
   if state.held is not none {

@@ -78,7 +78,14 @@ fn status_lines(state: App) {
   ui.label(state.game.turns.last().map(turn => commentary.last_move(turn, state.player)) else " ")
   is_over = state.game.outcome() is not none
   ui.label(if is_over { " " } else { commentary.door(state.game.position) })
-  ui.label(if is_over { " " } else { commentary.under_cursor(state) })
+
+  // A notice that the warning has kept out of the prompt takes the place of the cursor's line.
+  if not state.notice.is_empty() and prompt.text != state.notice {
+    ui.label(state.notice, style: tone_style(:warning))
+  } else {
+    ui.label(if is_over { " " } else { commentary.under_cursor(state) })
+  }
+
   ui.label(
     "arrows  Enter pick/put  Tab next  d door  u undo  n new game  ? rules  q quit",
     style: Style { dim: true },
