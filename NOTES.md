@@ -1,7 +1,8 @@
 # Notes
 
 ## Open questions
-None.
+- If my move leaves them nothing but a slam that loses, is that a win in 1 or in 2? The coach says 1,
+  since it counts the turns that the winner takes. So it also sees such a win after a third turn.
 
 ## Rules that must always hold
 1. Each door square meets exactly one shelf square, and that square meets it back.
@@ -16,6 +17,10 @@ None.
 8. An undo gives back exactly the earlier game, so what was taken back doesn't count as a repeat.
 9. No move of mine is played from keys that I typed during the opponent's turn.
 10. Whenever the board is waiting for my move and they threaten to win, the screen says so.
+11. The coach is never wrong: its wins can be forced, its safe moves are safe, and it overlooks neither.
+    It goes by all the rules, including the door's rest and the repetitions up to that position.
+12. Asking and looking change nothing, neither the game nor the opponent's replies, unless I choose to
+    play on.
 
 ## Other rules that a player would notice
 - Backward is away from the hinge, along the shelf, whoever owns the piece. Friends shove each
@@ -39,11 +44,21 @@ None.
   the square under the cursor, and otherwise that of the prompt.
 - The opponent takes a draw by repetition when it's behind, and avoids one when it's ahead. It sees
   such a draw as far ahead as it sees anything else, whichever side's move would make it.
-- Enter, Space and `d`, typed on the board during the opponent's turn, are dropped. Once its reply is
-  on the screen they count at once, and a slam is on the screen from its first frame.
+- Enter, Space and `d`, typed on the board during the opponent's turn, are dropped. So are Enter and
+  Space in a look-back, if they were typed during its search. Once its reply is on the screen they
+  count at once, and a slam is on the screen from its first frame.
 - Other keys wait while the opponent searches, which takes Fiery up to about a second, and then do
   their jobs in order. So do Enter and Space in the menu. A waiting `u` or `n` doesn't make a move that
-  was typed behind it count.
+  was typed behind it count. A waiting `c` gives advice on the position after the reply.
+- Every key waits while the coach thinks, and then does its job. A hint or a step takes about a second
+  at most, and Tab about five in a game of 100 turns.
+- The same game so far always gets the same advice, at every level. Following it usually beats Mild.
+- A hint takes the place of the line about the last move. An undo with nothing to take back leaves it.
+- A look-back has no cursor, and lights the squares of the move that led to the position shown. "Now"
+  has no remark, but gives the result of a finished game, or the warning of a threat.
+- "Nothing earlier to point out." lasts until the next step, and doesn't hide that turn's remark.
+- Leaving a look-back keeps the cursor, the held piece, the hint and any refusal. So does playing on
+  from "Now". The rules and the menu lead back to the look-back that they were opened from.
 - Any key that isn't dropped cuts a slam's animation short, and still does its usual job.
 - Keys do the same however quickly they're typed, so Alt and a letter count as Esc and that letter.
 - Every piece, its printed height, every dot and every shove mark has a WCAG contrast ratio of at least
