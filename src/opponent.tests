@@ -1,10 +1,9 @@
 import ./board { Board }
-import ./diagrams { board_of, square }
+import ./diagrams { board_of }
+import ./games { after_shuffling, played, step }
 
 // Tests aren't optimized, so they look at fewer positions than the program does.
 const small_budget = 20_000
-
-fn step(from: Str, to: Str) -> Move { :step(square(from), square(to)) }
 
 fn choice(position: Position, level: Level, seed: Int = 0) -> Move? {
   var rng = random.new(seed)
@@ -133,11 +132,6 @@ fn plain_score(game: Game, depth: Int) -> Int {
     else panic("an unfinished game has a move")
 }
 
-fn played(take game: Game, move: Move) -> Game {
-  expect game.play(move)
-  game
-}
-
 fn after_random_turns(count: Int, edit rng: Rng) -> Game {
   var game = Game.new()
   for _ in 0..count {
@@ -167,21 +161,6 @@ test "the move that's promoted is the best by a plain search, with its luck" {
   })
 
   expect scores.first() == scores.max()
-}
-
-// An unfinished game in which each side often takes its last step back.
-fn after_shuffling(board: Board, edit rng: Rng) -> Game {
-  var game = Game.new(Position { board })
-  for _ in 0..rng.between(4, 16) {
-    var move = rng.choice(game.position.moves()) else panic("an unfinished game has a move")
-    if game.turns.get(game.turns.size - 2)?.move is some(:step(from, to)) and rng.chance(0.8) {
-      move = :step(to, from)
-    }
-
-    if game.play(move) and game.outcome() is not none { game.undo() }
-  }
-
-  game
 }
 
 // A move and four more are enough for a line to repeat a position of its own.
