@@ -42,6 +42,13 @@ test "leaving them only a slam that loses is a win, without another turn" {
   expect least_turns(cornered, :condiments) == 0 and least_turns(game, :condiments) == 1
 }
 
+test "if they already have no step, a step anywhere else leaves them that slam" {
+  game =
+    Game.new(Position { board: board_of(["T....|....m", "....S|...M."]), door_just_moved: true })
+  expect played(game, step("A2", "A3")).position.moves() == [:swing]
+  expect least_turns(game, :condiments) == 1
+}
+
 test "a win in 1 is found on any board, as by a plain search" (start: Position, army: Army) {
   expect can_win(Game.new(start), army, 1) == plainly_wins(Game.new(start), army, 1)
 }
@@ -50,5 +57,10 @@ test "a win in up to 3 is found in an endgame, as by a plain search" (seed: u64)
   var rng = random.new(seed)
   game = endgame(edit rng)
   (army, turns) = (each(Army.all), each(0..=3))
+  expect can_win(game, army, turns) == plainly_wins(game, army, turns)
+}
+
+test "a win in up to 2 is found among many pieces, as by a plain search" {
+  (game, army, turns) = (lost_siege(each(6..12)), each(Army.all), each(1..=2))
   expect can_win(game, army, turns) == plainly_wins(game, army, turns)
 }
