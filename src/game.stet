@@ -84,6 +84,15 @@ pub fn Game.play(edit self, move: Move) -> Bool {
   true
 }
 
+// The game as it would be after this move.
+pub fn Game.after(self, move: Move) -> Game {
+  proved require @outcome() is none and @position.allows(move)
+
+  var next = self
+  _ = next.play(move)
+  next
+}
+
 // Takes back the last turn, if there is one.
 pub fn Game.undo(edit self) {
   claim never panics

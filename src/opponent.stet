@@ -74,10 +74,33 @@ pub fn choose(game: Game, level: Level, edit rng: Rng, budget: Int = max_positio
   var candidates =
     game.position.moves().map(move => Candidate { move, luck: rng.between(0, level.whim) })
   rng.shuffle(edit candidates)
+  best_candidate(game, candidates, level.depth, budget)
+}
+
+// The best of these moves, with no luck, so the same game always gets the same answer.
+pub fn best_of(game: Game, moves: [Move], last_depth: Int, budget: Int) -> Move? {
+  proved require every move in moves { game.position.allows(move) }
+  claim (result is none) == moves.is_empty()
+  claim if result is some(move) { moves.has(move) }
+
+  best_candidate(game, moves.map(move => Candidate { move, luck: 0 }), last_depth, budget)
+}
+
+fn best_candidate(
+  game: Game,
+  take candidates: List<Candidate>,
+  last_depth: Int,
+  budget: Int,
+) -> Move? {
+  proved require every candidate in candidates { game.position.allows(candidate.move) }
+  claim (result is none) == (old candidates).is_empty()
+  claim if result is some(move) {
+    any candidate in old candidates { candidate.move == move }
+  }
 
   // A search that ends on the other side's turn plays timidly, so only odd depths are used.
   var search = Search.new(game, budget)
-  for depth in 1..=level.depth by 2 {
+  for depth in 1..=last_depth by 2 {
     search.promote_best(game, edit candidates, depth) catch OutOfPositions(_) { break }
   }
 

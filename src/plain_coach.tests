@@ -28,3 +28,8 @@ pub fn endgame(edit rng: Rng) -> Game {
     if Position { board: pieces }.outcome() is none { return after_shuffling(pieces, edit rng) }
   }
 }
+
+// The least number of turns in which `army` can win, if that's at most 3.
+pub fn plain_turns_to_win(game: Game, army: Army) -> Int? {
+  [0, 1, 2, 3].first_where(turns => plainly_wins(game, army, turns))
+}
