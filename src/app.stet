@@ -2,6 +2,7 @@
 // This module knows nothing about the screen.
 import random { Rng }
 import ./board { Army, Square, slot_count, squares }
+import ./coach { Advice }
 import ./game { Game, Turn }
 import ./opponent { Level }
 import ./position { Move }
@@ -15,6 +16,9 @@ pub type App {
 
   // The answer to the last command, such as why it was refused.
   pub readonly notice: Text = "",
+
+  // The coach's advice, from when it's asked for until the game changes.
+  pub readonly hint: Advice? = none,
 
   // How many frames of the last move's slam have been shown, while it's being shown.
   pub readonly slam_frame: Size? = none,
@@ -151,6 +155,17 @@ fn App.attempt(edit self, move: Move) {
   }
 }
 
+// Shows the coach's advice, and points at the piece that it names.
+pub fn App.ask_coach(edit self) {
+  claim identical(@game, old @game)
+
+  if not @is_players_turn() { return }
+  advice = coach.advice(@game)
+  @hint = advice
+  @put_back()
+  if advice.move() is :step(from, _) { @point_at(from) }
+}
+
 pub fn App.let_opponent_move(edit self) {
   // The opponent never moves for the player.
   claim if (old @game).position.turn == @player { identical(@game, old @game) }
@@ -170,6 +185,7 @@ fn App.play(edit self, move: Move) {
   proved require @game.outcome() is none and @game.position.allows(move)
 
   @put_back()
+  @hint = none
   @slam_frame = if move is :swing and not @game.position.is_shut { 0 } else { none }
   _ = @game.play(move)
 }
@@ -206,6 +222,8 @@ pub fn App.undo(edit self) {
     @notice = "You have no move to take back."
     return
   }
+
+  @hint = none
 
   // The game hadn't been drawn when that move was made, since its position had come up at most
   // once.

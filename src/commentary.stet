@@ -1,6 +1,7 @@
 // The lines of text around the board. Each fits in a row as wide as the board.
 import ./app { App }
 import ./board { Army, Board, Piece, Rank, Square }
+import ./coach { Advice, Win }
 import ./game { Turn }
 import ./position { Move, Outcome, Position }
 import ./shove
@@ -53,6 +54,25 @@ fn damage(before: Position, player: Army) -> Text {
 
 fn owned_name(piece: Piece, player: Army) -> Text {
   "{if piece.army == player { "Your" } else { "Their" }} {piece.name()}"
+}
+
+fn move_name(move: Move, before: Position) -> Text {
+  match move {
+    :swing => if before.is_shut { "open the door" } else { "shut the door" }
+    :step(from, to) => "{from.name()} to {to.name()}"
+  }
+}
+
+fn how_to_win(win: Win, position: Position) -> Text {
+  "win in {win.turns}: {move_name(win.move, position)}."
+}
+
+pub fn hint(advice: Advice, position: Position) -> Text {
+  match advice {
+    :win(win) => "You can {how_to_win(win, position)}"
+    :safe(move) => "Try {move_name(move, position)}."
+    :hold_out(move) => "No move is safe. {move_name(move, position)} holds out longest."
+  }
 }
 
 // The squares that a turn emptied or filled.

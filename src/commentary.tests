@@ -134,3 +134,9 @@ test "the square under the cursor is described from the leftovers' side too" {
   state.point_at(square(name))
   expect under_cursor(state) == "{name}: {description}"
 }
+
+test "a hint names a swing by what it would do" {
+  expect hint(:safe(:swing), Position {}) == "Try shut the door."
+  expect hint(:hold_out(:swing), Position { is_shut: true })
+    == "No move is safe. open the door holds out longest."
+}

@@ -72,10 +72,17 @@ table tone_style(tone: Tone) -> Style {
   :bad     => Style { bold: true, color: :red }
 }
 
+const coach_style = Style { bold: true }
+
 fn status_lines(state: App) {
   prompt = commentary.prompt(state)
   ui.label(prompt.text, style: tone_style(prompt.tone))
-  ui.label(state.game.turns.last().map(turn => commentary.last_move(turn, state.player)) else " ")
+  if state.hint is some(advice) {
+    ui.label(commentary.hint(advice, state.game.position), style: coach_style)
+  } else {
+    ui.label(state.game.turns.last().map(turn => commentary.last_move(turn, state.player)) else " ")
+  }
+
   is_over = state.game.outcome() is not none
   ui.label(if is_over { " " } else { commentary.door(state.game.position) })
 
@@ -86,10 +93,9 @@ fn status_lines(state: App) {
     ui.label(if is_over { " " } else { commentary.under_cursor(state) })
   }
 
-  ui.label(
-    "arrows  Enter pick/put  Tab next  d door  u undo  n new game  ? rules  q quit",
-    style: Style { dim: true },
-  )
+  ui.label("arrows Enter Tab  d door  u undo  c hint  n new  ? rules  q quit", style: Style {
+    dim: true,
+  })
 }
 
 fn scene(state: App) -> Scene {
@@ -119,4 +125,5 @@ fn handle_keys(edit state: App) {
   if ui.is_pressed(:char('f')) { state.point_at(state.cursor.facing()) }
   if ui.is_pressed(:char('d')) { state.swing_door() }
   if ui.is_pressed(:char('u')) { state.undo() }
+  if ui.is_pressed(:char('c')) { state.ask_coach() }
 }

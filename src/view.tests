@@ -1,9 +1,11 @@
 // A Session runs the view with no terminal.
 import random
 import ./board { Army, Board, Piece, Square }
+import ./coach
 import ./diagrams { board_of, square }
 import ./game { Game }
-import ./opponent
+import ./games { lost_siege, stalled_siege }
+import ./opponent { Level }
 import ./position { Move }
 import ./screens { flat_board, folded_board, squares_marked }
 import ./type_ahead { Backlog }
@@ -230,7 +232,7 @@ test "a refusal brings no warning if there's no threat" {
   expect screen.contains("e4: Empty")
 }
 
-type Command = point(Square) | select | put_back | swing | undo
+type Command = point(Square) | select | put_back | swing | undo | ask
 
 test "whatever the player tries, a threat and any refusal are both on the screen" (
   start: Position,
@@ -251,10 +253,77 @@ test "whatever the player tries, a threat and any refusal are both on the screen
       :put_back => table.state.put_back()
       :swing => table.state.swing_door()
       :undo => table.state.undo()
+      :ask => table.state.ask_coach()
     }
 
     screen = table.press("")
     expect screen.contains(table.state.notice)
     expect screen.contains(threat) == table.state.is_players_turn()
+    if table.state.hint is some(advice) {
+      expect screen.contains(commentary.hint(advice, table.state.game.position))
+    }
   }
+}
+
+fn table_at(game: Game, player: Army, level: Level = :mild, seed: u64 = 1) -> Table {
+  Table { state: App.new(player, level, seed, game), session: ui.Session.new((79, 24)) }
+}
+
+test "c suggests a safe move, puts back a held piece, and points at the one that it names" {
+  var table = table_at(lost_siege(6), :condiments)
+  _ = table.press(each("", "jj\r"))
+  screen = table.press("c")
+  expect screen.contains("Try C1 to D2.") and table.state.cursor == square("C1")
+    or screen.contains("Try E3 to E2.") and table.state.cursor == square("E3")
+  expect table.state.held is none and table.state.game == lost_siege(6)
+  expect table.press("c") == screen
+}
+
+test "a hint, a refusal and the warning are on the screen together" {
+  var table = table_at(lost_siege(8), :condiments)
+  hint = "No move is safe. E3 to E2 holds out longest."
+  expect table.press("c").contains(hint)
+  screen = table.press("lllj\rllllll\r")
+  expect table.state.held == square("B4") and table.state.cursor == square("e4")
+  expect screen.contains(each(hint, "That piece doesn't move that way.", threat, "q quit"))
+}
+
+test "c says how to win, and leaves the cursor alone if that's by the door" {
+  (turns, hint, cursor) = each(
+    (7, "You can win in 3: C3 to D2.", "C3"),
+    (9, "You can win in 2: c1 to d2.", "c1"),
+    (11, "You can win in 1: shut the door.", "b2"),
+  )
+  var table = table_at(lost_siege(turns), :leftovers)
+  expect table.press("c").contains(hint) and table.state.cursor == square(cursor)
+}
+
+test "c suggests a draw by repetition if nothing else is safe" {
+  var table = table_at(stalled_siege(), :condiments)
+  expect table.press("c").contains("Try E4 to E3.")
+}
+
+test "the advice is the same at every level, whatever the opponent's luck" {
+  var table = table_at(lost_siege(2), :condiments, each(Level.all), u64(each(1, 2)))
+  _ = table.press("c")
+  expect table.state.hint == coach.advice(lost_siege(2))
+}
+
+test "a hint stays until the game changes" {
+  var table = table_at(lost_siege(6), :condiments)
+  _ = table.press("c")
+  expect table.press(each("hjf", "\t", "\r", "\r\x1b", "d")).contains("Try ")
+  expect not table.press(each("c\r\t\r", "u")).contains("Try ")
+  expect table.state.game != lost_siege(6)
+}
+
+test "an undo with nothing to take back leaves the hint" {
+  var table = Table {}
+  expect table.press("cu").contains(each("Try ", "You have no move to take back."))
+}
+
+test "c does nothing on the opponent's turn, or after the end" {
+  var table = table_at(lost_siege(each(7, 12)), :condiments)
+  before = table.press("")
+  expect table.press("c") == before and table.state.cursor == square("B2")
 }
