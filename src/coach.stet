@@ -1,4 +1,6 @@
-// What the coach advises. It goes only by the game so far, and not by the level or by luck.
+// What the coach advises, and what it says of a turn that has been played. It goes only by the game
+// so far, and not by the level or by luck.
+import ./board { Army }
 import ./forecast { Turns, can_win, horizon }
 import ./game { Game }
 import ./opponent
@@ -40,6 +42,28 @@ pub fn advice(game: Game) -> Advice {
 
   (_, move) = longest else panic("an unfinished game has a move")
   :hold_out(move)
+}
+
+// A slip that `loses_in` 0 loses at once.
+pub type Remark =
+  | missed_win(Win)
+  | slip(loses_in: Turns, safe: Move)
+  | nothing_safe
+  | their_win(Win)
+
+// What there is to tell `player` about playing this move next, on either side's turn. The advice is
+// only worked out for an unsafe move, so that passing over many sound turns is quick.
+pub fn remark(game: Game, move: Move, player: Army) -> Remark? {
+  proved require game.outcome() is none and game.position.allows(move)
+
+  if game.position.turn != player { return :their_win(try quickest_win(game)) }
+  if quickest_win(game) is some(win) and not can_win(game.after(move), player, horizon - 1) {
+    return :missed_win(win)
+  }
+
+  loses_in = try turns_to_lose(game, move)
+  better = advice(game)
+  if better is :hold_out(_) { :nothing_safe } else { :slip(loses_in, better.move()) }
 }
 
 // For the side to move.

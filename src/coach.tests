@@ -50,6 +50,59 @@ test "the advice is the first that applies, by a plain search" (seed: u64) {
   }
 }
 
+fn remark_on(turn_number: Size, player: Army) -> Remark? {
+  remark(lost_siege(turn_number - 1), lost_siege().turns[turn_number - 1].move, player)
+}
+
+test "the loser hears of the slip, and of each turn after it" {
+  expect remark_on(each(1..=6), :condiments) is none
+  expect remark_on(7, :condiments) == :slip(3, advice(lost_siege(6)).move())
+  expect remark_on(8, :condiments) == :their_win(Win { turns: 3, move: step("C3", "D2") })
+  expect remark_on(9, :condiments) == :nothing_safe and remark_on(11, :condiments) == :nothing_safe
+}
+
+test "a win is missed only by a move that forces none within three turns" {
+  expect remark_on(each(8, 10, 12), :leftovers) is none
+  expect remark(lost_siege(7), step("b1", "a1"), :leftovers)
+    == :missed_win(Win { turns: 3, move: step("C3", "D2") })
+
+  // The sachet could step onto the dish now, and still can next turn.
+  game = Game.new(Position { board: board_of([".....|...S.", ".....|.....", "....m|....."]) })
+  expect remark(game, step("d1", "e1"), :condiments) is none
+}
+
+test "a slam that loses at once is a slip, or a missed win if there was one" {
+  lone = board_of([".....|.....", ".....|.....", "S....|....t"])
+  expect remark(Game.new(Position { board: lone }), :swing, :condiments) is some(:slip(0, _))
+
+  winning = board_of([".....|...S.", "..s..|..t.."])
+  game = Game.new(Position { board: winning })
+  expect played(game, :swing).outcome() == :won(:leftovers, :butter)
+  expect remark(game, :swing, :condiments) == :missed_win(Win { turns: 1, move: step("d1", "e2") })
+}
+
+test "a turn gets the first remark that applies, by a plain search" (seed: u64) {
+  var rng = random.new(seed)
+  game = endgame(edit rng)
+  (us, them) = (game.position.turn, game.position.turn.other())
+  move = rng.choice(game.position.moves()) else panic("an unfinished game has a move")
+  advised = advice(game).move()
+  win = plain_turns_to_win(game, us).map(turns => Win { turns, move: advised })
+  expect remark(game, move, them) == win.map(found => Remark.their_win(found))
+
+  given = remark(game, move, us)
+  loses_in = plain_turns_to_win(played(game, move), them)
+  if win is some(missed) and not plainly_wins(played(game, move), us, 2) {
+    expect given == :missed_win(missed)
+  } else if loses_in is not some(turns) {
+    expect given is none
+  } else if game.position.moves().all(other => plainly_wins(played(game, other), them, 3)) {
+    expect given == :nothing_safe
+  } else {
+    expect given == :slip(turns, advised)
+  }
+}
+
 test "following the advice beats Mild, with either army" {
   set_time_limit(120s)
   var rng = random.new(each(0..2)), game = Game.new()

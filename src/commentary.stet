@@ -1,7 +1,7 @@
 // The lines of text around the board. Each fits in a row as wide as the board.
 import ./app { App }
 import ./board { Army, Board, Piece, Rank, Square }
-import ./coach { Advice, Win }
+import ./coach { Advice, Remark, Win }
 import ./game { Turn }
 import ./position { Move, Outcome, Position }
 import ./shove
@@ -72,6 +72,18 @@ pub fn hint(advice: Advice, position: Position) -> Text {
     :win(win) => "You can {how_to_win(win, position)}"
     :safe(move) => "Try {move_name(move, position)}."
     :hold_out(move) => "No move is safe. {move_name(move, position)} holds out longest."
+  }
+}
+
+pub fn remark(noted: Remark, position: Position) -> Text {
+  match noted {
+    :missed_win(win) => "A missed win. You could {how_to_win(win, position)}"
+    :slip(turns, safe) => {
+      cost = if turns == 0 { Text("It loses at once.") } else { "They can then win in {turns}." }
+      "A slip. {cost} Safe was {move_name(safe, position)}."
+    }
+    :nothing_safe => "No move was safe."
+    :their_win(win) => "They can {how_to_win(win, position)}"
   }
 }
 

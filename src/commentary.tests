@@ -140,3 +140,14 @@ test "a hint names a swing by what it would do" {
   expect hint(:hold_out(:swing), Position { is_shut: true })
     == "No move is safe. open the door holds out longest."
 }
+
+test "each remark has its words" {
+  (start, move) = (Position {}, Move.step(square("B2"), square("C3")))
+  expect remark(:missed_win(Win { turns: 2, move }), start)
+    == "A missed win. You could win in 2: B2 to C3."
+  expect remark(:slip(2, move), start) == "A slip. They can then win in 2. Safe was B2 to C3."
+  expect remark(:slip(0, move), start) == "A slip. It loses at once. Safe was B2 to C3."
+  expect remark(:nothing_safe, start) == "No move was safe."
+  expect remark(:their_win(Win { turns: 1, move: :swing }), start)
+    == "They can win in 1: shut the door."
+}
