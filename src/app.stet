@@ -224,17 +224,5 @@ pub fn App.undo(edit self) {
   }
 
   @hint = none
-
-  // The game hadn't been drawn when that move was made, since its position had come up at most
-  // once.
-  prove turns[..last].count(turn => turn.before == turns[last].before) <= 1
-
-  while @game.turns.size > last {
-    invariant last <= @game.turns.size <= turns.size and @game.turns == turns[..@game.turns.size]
-
-    // Each undo lands on the position that its turn began from.
-    invariant @game.turns.size == turns.size or @game.position == turns[@game.turns.size].before
-
-    @game.undo()
-  }
+  @game = @game.before_turn(last)
 }

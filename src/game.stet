@@ -105,6 +105,32 @@ pub fn Game.undo(edit self) {
   if @turns.pop() is some(turn) { @position = turn.before }
 }
 
+// The game as it stood when the turn at this index was about to be played.
+pub fn Game.before_turn(self, index: Size) -> Game {
+  proved require index < @turns.size
+  claim never panics
+  claim result.turns == @turns[..index] and result.position == @turns[index].before
+  claim result.outcome() is none
+
+  // The game hadn't been drawn when that move was made, since its position had come up at most
+  // once.
+  prove @turns[..index].count(turn => turn.before == @turns[index].before) <= 1
+
+  var earlier = copy self
+  while earlier.turns.size > index {
+    invariant index <= earlier.turns.size <= @turns.size
+      and earlier.turns == @turns[..earlier.turns.size]
+
+    // Each undo lands on the position that its turn began from.
+    invariant earlier.turns.size == @turns.size
+      or earlier.position == @turns[earlier.turns.size].before
+
+    earlier.undo()
+  }
+
+  earlier
+}
+
 // Nothing calls this. It's a function because a claim can't make calls that edit a game.
 pub fn undo_gives_back_the_game(earlier: Game, move: Move) -> Bool {
   claim result
