@@ -44,6 +44,7 @@ in front of it, and shove that onto the dish with a piece of height 2.
 | `d` | Swing the door |
 | `u` | Take back your last move |
 | `c` | Ask the coach for a hint |
+| `r` | Look back over the game |
 | `n`, `?`, `q` | New game, rules, quit |
 
 On the board, Enter, Space and `d` do nothing during the opponent's turn, until its reply is shown.

@@ -3,6 +3,7 @@ import ./app { App }
 import ./board { Army, Board, Piece, Rank, Square }
 import ./coach { Advice, Remark, Win }
 import ./game { Turn }
+import ./look_back { LookBack }
 import ./position { Move, Outcome, Position }
 import ./shove
 
@@ -75,7 +76,7 @@ pub fn hint(advice: Advice, position: Position) -> Text {
   }
 }
 
-pub fn remark(noted: Remark, position: Position) -> Text {
+fn remark(noted: Remark, position: Position) -> Text {
   match noted {
     :missed_win(win) => "A missed win. You could {how_to_win(win, position)}"
     :slip(turns, safe) => {
@@ -122,10 +123,7 @@ pub fn prompt(state: App) -> Prompt {
       and not result.text.starts_with("A draw")
   }
 
-  if state.is_players_turn() and is_threatened(state.game.position) {
-    return Prompt { text: "Careful! They threaten to win on their next turn.", tone: :bad }
-  }
-
+  if state.is_players_turn() and is_threatened(state.game.position) { return threat_warning() }
   if not state.notice.is_empty() { return Prompt { text: state.notice, tone: :warning } }
   if state.game.outcome() is some(outcome) { return verdict(outcome, state.player) }
   if state.is_opponents_turn() {
@@ -137,6 +135,10 @@ pub fn prompt(state: App) -> Prompt {
   }
 
   Prompt { text: "Your turn. Get a piece to the butter on {state.player.other().dish().name()}." }
+}
+
+fn threat_warning() -> Prompt {
+  Prompt { text: "Careful! They threaten to win on their next turn.", tone: :bad }
 }
 
 // Whether the other side could win at once, if the side to move left the board and the door alone.
@@ -197,4 +199,27 @@ pub fn under_cursor(state: App) -> Text {
 
   name = owned_name(piece, state.player)
   "{at.name()}: {name}, height {piece.rank.height}. It moves {pattern_name(piece.rank)}."
+}
+
+// Where a look-back is, and the move that was played from there.
+pub fn heading(review: LookBack) -> Text {
+  turn = review.next_turn() else return "Now"
+  who = if turn.before.turn == review.player { "You" } else { "They" }
+  move = move_name(turn.move, turn.before)
+  "Turn {review.played + 1} of {review.game.turns.size}   {who} played: {move}."
+}
+
+// The coach's remark on an earlier turn, or else the present's result or warning.
+pub fn comment(review: LookBack) -> Prompt {
+  if review.next_turn() is some(turn) {
+    return Prompt { text: review.remark.map(noted => remark(noted, turn.before)) else " " }
+  }
+
+  if review.game.outcome() is some(outcome) { return verdict(outcome, review.player) }
+  now = review.game.position
+  if now.turn == review.player and is_threatened(now) {
+    threat_warning()
+  } else {
+    Prompt { text: " " }
+  }
 }

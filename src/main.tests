@@ -66,7 +66,7 @@ test "Esc and a key that arrives with it both count" {
 // Every key that does something, apart from q, after which there's no screen to compare.
 const keys: List<Text> = [
   "\x1b", "\r", " ", "\t", "\x1b[A", "\x1b[B", "\x1b[C", "\x1b[D", "h", "j", "k", "l", "f", "d",
-  "u", "n", "?", "a", "o", "c",
+  "u", "n", "?", "a", "o", "c", "r",
 ]
 
 test "two keys do the same whether they arrive together or apart" {

@@ -2,6 +2,7 @@
 import random { Rng }
 import extra/term_ui as ui
 import ./app { App }
+import ./look_back { LookBack }
 import ./menu { Choices }
 import ./picture
 import ./view
@@ -13,6 +14,9 @@ pub type Pages {
 
   // The game is kept while the menu is open, so that a stray n doesn't lose it.
   current: App? = none,
+
+  // While this is open, it's shown in place of the game, which waits.
+  review: LookBack? = none,
   shows_menu: Bool = true,
   shows_rules: Bool = false,
   rng: Rng,
@@ -42,7 +46,7 @@ fn show_page(edit pages: Pages) {
     ui.text(rules.trim_end())
     if ui.is_pressed(:escape) { pages.shows_rules = false }
   } else if not pages.shows_menu and edit pages.current is some(state) {
-    view.show(edit state)
+    show_game(edit state, edit pages.review)
     if ui.is_pressed(:char('n')) { pages.shows_menu = true }
   } else {
     menu.show(edit pages.choices, can_resume: pages.current is not none)
@@ -53,7 +57,18 @@ fn show_page(edit pages: Pages) {
   if ui.is_pressed(:char('?')) { pages.shows_rules = not pages.shows_rules }
 }
 
+fn show_game(edit state: App, edit review: LookBack?) {
+  if edit review is some(opened) {
+    view.show_look_back(edit opened)
+    if ui.is_pressed(:escape) or ui.is_pressed(:char('r')) { review = none }
+  } else {
+    view.show(edit state)
+    if ui.is_pressed(:char('r')) { review = LookBack.new(state.game, state.player) }
+  }
+}
+
 fn Pages.start_game(edit self) {
   @current = App.new(@choices.army, @choices.level, @rng.next())
+  @review = none
   @shows_menu = false
 }

@@ -1,3 +1,7 @@
+import ./board { Army }
+import ./game { Game }
+import ./games { continued, lost_siege, stalled_siege }
+import ./screens { flat_board }
 import ./type_ahead { Backlog, TypeAhead }
 
 with TypeAhead = Backlog.new()
@@ -102,8 +106,161 @@ test "no keys cut a line short or crash the screen" (seed: u32) {
   for _ in 0..40 {
     keys = rng.choice([
       "\t\r\t\r", "\t\r\t\r", "d", "h", "j", "k", "l", "f", "\r", "u", "?\x1b", "na\r", "\x1b",
+      "c", "rh", "r\t",
     ]) else panic("there are keys")
     _ = player.press(keys)
     expect not player.wait(500ms).replace("thinking…", "").contains("…")
   }
+}
+
+const up = "\x1b[A"
+const down = "\x1b[B"
+const right = "\x1b[C"
+const left = "\x1b[D"
+
+fn player_in(game: Game, army: Army = :condiments) -> Player {
+  Player {
+    pages: Pages { ..Pages.new(1), current: App.new(army, :mild, 1, game), shows_menu: false },
+    session: ui.Session.new((79, 24)),
+  }
+}
+
+fn Player.game(self) -> Game { @pages.current?.game else panic("a game has been started") }
+
+// The five lines below the board.
+fn status(screen: Str) -> List<Text> { screen.lines()[19..24].map(line => Text(line.trim())) }
+
+fn shows_board_of(screen: Str, game: Game) -> Bool {
+  flat_board(screen.cut('\n').1 else panic("it has a title")) == game.position.board
+}
+
+test "the board's help line and the rules give c and r, and a finished game points to r" {
+  var player = player_in(lost_siege())
+  expect player.press("").contains(each("c hint", "r look back", "Press r to look back"))
+  expect player.press("?").contains(each("c  hint", "r  look back"))
+}
+
+test "Tab goes back through a lost game to the slip, and Esc shows the game again" {
+  var player = player_in(lost_siege())
+  lost = player.press("")
+  expect status(player.press("r"))[..2] == ["Now", "You lose. They have your butter."]
+  expect status(player.press("\t"))[..2]
+    == ["Turn 11 of 12   You played: C1 to B2.", "No move was safe."]
+  expect status(player.press("\t"))[..2]
+    == ["Turn 9 of 12   You played: E3 to E2.", "No move was safe."]
+
+  slip = player.press("\t")
+  expect shows_board_of(slip, lost_siege(6))
+  expect status(slip)[0] == "Turn 7 of 12   You played: B1 to A2."
+  expect ["C1 to D2", "E3 to E2"].any(
+    safe => status(slip)[1] == "A slip. They can then win in 3. Safe was {safe}."
+  )
+  expect status(slip)[2..4] == ["The door is open, and can't be shut this turn.", ""]
+  expect status(player.press("\t"))[..4] == status(slip)[..3] + ["Nothing earlier to point out."]
+
+  theirs = status(player.press(right))
+  expect theirs[..2] == ["Turn 8 of 12   They played: C3 to D2.", "They can win in 3: C3 to D2."]
+  expect theirs[3] == ""
+  expect player.press("\x1b") == lost and player.game() == lost_siege()
+}
+
+test "arrows and hjkl step and jump, and each position is drawn as it stood" {
+  (back, forward, start, now) = each((left, right, up, down), ("h", "l", "k", "j"))
+  var player = player_in(lost_siege())
+  _ = player.press("r{start}")
+  for played in 0..12 {
+    screen = player.press("")
+    expect screen.contains("Turn {played + 1} of 12") and shows_board_of(screen, lost_siege(played))
+    expect screen.contains("╪═╪") == lost_siege(played).position.is_shut
+    expect not screen.contains("…") and not screen.contains("┏")
+    _ = player.press(forward)
+  }
+
+  expect status(player.press(back))[0] == "Turn 12 of 12   They played: shut the door."
+  expect status(player.press("{start}{now}"))[0] == "Now"
+}
+
+test "the opponent waits during a look-back, which shows a missed win" {
+  var player = player_in(lost_siege(7), :leftovers)
+  _ = player.press("k\rh\r")
+  expect player.game() == continued(lost_siege(7), ["b1-a1"])
+  _ = player.press("r{left}")
+  for _ in 0..5 { _ = player.wait(1s) }
+  expect status(player.press(""))[..2]
+    == ["Turn 8 of 8   You played: b1 to a1.", "A missed win. You could win in 3: C3 to D2."]
+  _ = player.press("\x1b")
+  expect player.game().turns.size == 8
+  _ = player.wait(1s)
+  expect player.game().turns.size == 9
+}
+
+test "the same position had no safe move before it could draw" {
+  var player = player_in(stalled_siege())
+  screen = player.press("rhhhh")
+  expect shows_board_of(screen, stalled_siege())
+  expect status(screen)[..2] == ["Turn 11 of 14   You played: E4 to E3.", "No move was safe."]
+}
+
+test "a new game has only now to look at" {
+  var player = player_in(Game.new())
+  board = player.press("")
+  now = player.press("r")
+  expect status(now)[0] == "Now" and now.contains("Esc back")
+  for key in [left, right, up, down, "d", "u"] { expect player.press(key) == now }
+  expect player.press("\t").contains("Nothing earlier to point out.")
+  expect player.press("\x1b") == board and player.game() == Game.new()
+}
+
+test "a look-back warns of a threat now, and returns to the game as it was left" {
+  var player = player_in(lost_siege(8))
+  before = player.press("clllj\rllllll\r")
+  expect before.contains(each("holds out longest", "doesn't move that way", "▲"))
+  expect status(player.press("r"))[..2]
+    == ["Now", "Careful! They threaten to win on their next turn."]
+  earlier = player.press("h")
+  expect player.press("cdfu") == earlier
+  expect player.press(each("\x1b", "r")) == before
+}
+
+test "the rules, the menu and q work from a look-back, and a new game closes it" {
+  var player = player_in(lost_siege())
+  earlier = player.press("rh")
+  expect player.press("?").contains("HOW TO PLAY") and player.press("\x1b") == earlier
+  expect player.press("n").contains("Esc back to your game") and player.press("\x1b") == earlier
+  expect player.press("n\r").contains("Your turn.") and player.game() == Game.new()
+  _ = player.press("rq")
+  expect player.session.has_quit()
+}
+
+type Glance = ask | look | back | forward | start | now | find
+
+table glance_key(glance: Glance) -> Str {
+  :ask     => "c"
+  :look    => "r"
+  :back    => "h"
+  :forward => "l"
+  :start   => "k"
+  :now     => "j"
+  :find    => "\t"
+}
+
+test "asking and looking change neither the game nor the opponent's replies" (
+  glances: [Glance; 6],
+) {
+  var curious = player_in(lost_siege(2)), plain = player_in(lost_siege(2))
+  for _ in 0..2 {
+    for glance in glances { _ = curious.press(glance_key(glance)) }
+    _ = curious.press("\x1b")
+    expect curious.game() == plain.game()
+    play_a_round(edit curious)
+    play_a_round(edit plain)
+  }
+
+  expect curious.game() == plain.game() and plain.game().turns.size == 6
+}
+
+// Moves from the top left corner, so that it doesn't matter where the cursor was.
+fn play_a_round(edit player: Player) {
+  _ = player.press("hhhhhhhhhkkk\t\r\t\r")
+  _ = player.wait(1s)
 }

@@ -3,6 +3,8 @@ import extra/term_ui as ui
 import extra/tui { Key, Style }
 import ./app { App }
 import ./commentary { Tone }
+import ./game { Game }
+import ./look_back { LookBack }
 import ./picture { Scene }
 import ./position { Position }
 import ./type_ahead { TypeAhead }
@@ -17,11 +19,8 @@ const frame_time = 45ms
 // This runs again after every key or timer, so change the state only inside a handler, such as
 // `if ui.is_pressed(…)` or `if ui.every(…)`.
 pub fn show(edit state: App) {
-  // A key that could make a move is dropped if it was typed before the opponent's reply was drawn.
-  // This comes first, so that it doesn't cut the reply's slam short either.
-  if TypeAhead.is_stale() {
-    ui.intercept_keys(event => event is :key(:enter | :char(' ' | 'd'), _))
-  }
+  // This comes first, so that a key that's dropped doesn't cut the reply's slam short.
+  drop_stale_keys()
 
   if state.slam_frame is some(frame_number) and state.game.turns.last() is some(turn) {
     show_slam(turn.before, frame_number)
@@ -37,6 +36,14 @@ pub fn show(edit state: App) {
   }
 
   handle_keys(edit state)
+}
+
+// A key that could change the game is dropped if it was typed before the opponent's reply was
+// drawn.
+fn drop_stale_keys() {
+  if TypeAhead.is_stale() {
+    ui.intercept_keys(event => event is :key(:enter | :char(' ' | 'd'), _))
+  }
 }
 
 fn show_slam(before: Position, frame_number: Int) {
@@ -84,7 +91,13 @@ fn status_lines(state: App) {
   }
 
   is_over = state.game.outcome() is not none
-  ui.label(if is_over { " " } else { commentary.door(state.game.position) })
+  ui.label(
+    if is_over {
+      "Press r to look back over the game."
+    } else {
+      commentary.door(state.game.position)
+    }
+  )
 
   // A notice that the warning has kept out of the prompt takes the place of the cursor's line.
   if not state.notice.is_empty() and prompt.text != state.notice {
@@ -93,20 +106,27 @@ fn status_lines(state: App) {
     ui.label(if is_over { " " } else { commentary.under_cursor(state) })
   }
 
-  ui.label("arrows Enter Tab  d door  u undo  c hint  n new  ? rules  q quit", style: Style {
-    dim: true,
-  })
+  ui.label(
+    "arrows Enter Tab  d door  u undo  c hint  r look back  n new  ? rules  q quit",
+    style: Style { dim: true },
+  )
 }
 
 fn scene(state: App) -> Scene {
-  is_over = state.game.outcome() is not none
+  bare = bare_scene(state.game)
   Scene {
-    position: state.game.position,
-    is_over,
-    cursor: if is_over { none } else { state.cursor },
+    ..bare,
+    cursor: if bare.is_over { none } else { state.cursor },
     held: state.held,
     targets: state.targets(),
-    trail: state.game.turns.last().map(turn => commentary.trail(turn)) else [],
+  }
+}
+
+fn bare_scene(game: Game) -> Scene {
+  Scene {
+    position: game.position,
+    is_over: game.outcome() is not none,
+    trail: game.turns.last().map(turn => commentary.trail(turn)) else [],
   }
 }
 
@@ -126,4 +146,34 @@ fn handle_keys(edit state: App) {
   if ui.is_pressed(:char('d')) { state.swing_door() }
   if ui.is_pressed(:char('u')) { state.undo() }
   if ui.is_pressed(:char('c')) { state.ask_coach() }
+}
+
+pub fn show_look_back(edit review: LookBack) {
+  shown = review.shown()
+  title_bar("Looking back")
+  ui.canvas(
+    height: :fixed(picture.height),
+    (edit frame) => picture.draw(edit frame, bare_scene(shown)),
+  )
+  ui.column(padding: (1, 0), () => look_back_lines(review, shown))
+
+  if is_either_pressed(:left, 'h') { review.step_back() }
+  if is_either_pressed(:right, 'l') { review.step_forward() }
+  if is_either_pressed(:up, 'k') { review.go_to_start() }
+  if is_either_pressed(:down, 'j') { review.go_to_now() }
+  if ui.is_pressed(:tab) { review.go_to_earlier_remark() }
+}
+
+fn look_back_lines(review: LookBack, shown: Game) {
+  ui.label(commentary.heading(review), style: tone_style(:calm))
+  comment = commentary.comment(review)
+  ui.label(comment.text, style: tone_style(comment.tone))
+  ui.label(if shown.outcome() is none { commentary.door(shown.position) } else { " " })
+  ui.label(
+    if review.found_nothing { "Nothing earlier to point out." } else { " " },
+    style: tone_style(:warning),
+  )
+  ui.label("Left/Right step  Up start  Down now  Tab find remark  Esc back", style: Style {
+    dim: true,
+  })
 }
