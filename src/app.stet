@@ -223,6 +223,23 @@ pub fn App.undo(edit self) {
     return
   }
 
+  @take_back_to(last)
+}
+
+// Keeps this many turns, and takes back any later ones.
+pub fn App.take_back_to(edit self, kept: Size) {
+  claim never panics
+  claim if kept < (old @game.turns).size {
+    @game.turns == (old @game.turns)[..kept]
+      and @game.position == (old @game.turns)[kept].before
+      and @game.outcome() is none
+  } else {
+    identical(self, old self)
+  }
+
+  if kept >= @game.turns.size { return }
+  @put_back()
+  @skip_slam()
   @hint = none
-  @game = @game.before_turn(last)
+  @game = @game.before_turn(kept)
 }

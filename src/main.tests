@@ -109,9 +109,18 @@ test "an undo or a new game during the search leaves no reply, and a d after it 
   expect not screen.contains("They ")
 }
 
+test "a look-back that's opened during the search doesn't play on until a fresh key says so" {
+  run_as_written()
+  key = each("\r", " ")
+  expect screen_after([(1s, opening), (in_search, "rk{key}"), (3s, "")]).contains("Turn 1 of 2")
+  screen = screen_after([(1s, opening), (in_search, "rk{key}"), (after_reply, key), (3s, "")])
+  expect screen.contains("Your turn.") and not screen.contains("They ")
+}
+
 type KeyNumber = Int where 0 <= it < keys.size
 
-// The keys that are left without Enter, Space and d on the board, which is where they start.
+// The keys that are left without Enter, Space and d on the board, where they start, or in a
+// look-back.
 fn without_moves(typed: [Text]) -> Text {
   var kept = "", in_menu = false, in_rules = false
   for key in typed {

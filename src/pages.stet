@@ -60,7 +60,9 @@ fn show_page(edit pages: Pages) {
 fn show_game(edit state: App, edit review: LookBack?) {
   if edit review is some(opened) {
     view.show_look_back(edit opened)
-    if ui.is_pressed(:escape) or ui.is_pressed(:char('r')) { review = none }
+    plays_on = ui.is_pressed(:enter) or ui.is_pressed(:char(' '))
+    if plays_on { state.take_back_to(opened.played) }
+    if plays_on or ui.is_pressed(:escape) or ui.is_pressed(:char('r')) { review = none }
   } else {
     view.show(edit state)
     if ui.is_pressed(:char('r')) { review = LookBack.new(state.game, state.player) }

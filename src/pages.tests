@@ -106,7 +106,7 @@ test "no keys cut a line short or crash the screen" (seed: u32) {
   for _ in 0..40 {
     keys = rng.choice([
       "\t\r\t\r", "\t\r\t\r", "d", "h", "j", "k", "l", "f", "\r", "u", "?\x1b", "na\r", "\x1b",
-      "c", "rh", "r\t",
+      "c", "rh", "r\t", "rh\r",
     ]) else panic("there are keys")
     _ = player.press(keys)
     expect not player.wait(500ms).replace("thinking…", "").contains("…")
@@ -230,6 +230,32 @@ test "the rules, the menu and q work from a look-back, and a new game closes it"
   expect player.press("n\r").contains("Your turn.") and player.game() == Game.new()
   _ = player.press("rq")
   expect player.session.has_quit()
+}
+
+test "Enter or Space plays on from the player's turn" {
+  var player = player_in(lost_siege())
+  screen = player.press("r\t\t\t{each("\r", " ")}")
+  expect player.game() == lost_siege(6) and not screen.contains("▲")
+  expect screen.contains(each("Your turn.", "The door is open, and can't be shut this turn."))
+}
+
+test "playing on from their turn gets a fresh reply" {
+  var player = player_in(lost_siege())
+  expect player.press("r\t\t\tl\r").contains("thinking") and player.game() == lost_siege(7)
+  _ = player.wait(1s)
+  expect player.game().turns.size == 8 and player.game().before_turn(7) == lost_siege(7)
+}
+
+test "playing on from earlier drops the hint and the held piece, and from now changes nothing" {
+  var player = player_in(lost_siege(6))
+  before = player.press("c\r")
+  expect before.contains(each("Try ", "▲")) and player.press("r\r") == before
+  expect not player.press("rhh\r").contains(each("Try ", "▲")) and player.game() == lost_siege(4)
+}
+
+test "turns that are played over don't count as repeats" {
+  var player = player_in(stalled_siege())
+  expect player.press("rhhhh\rc").contains("No move is safe.")
 }
 
 type Glance = ask | look | back | forward | start | now | find

@@ -149,6 +149,7 @@ fn handle_keys(edit state: App) {
 }
 
 pub fn show_look_back(edit review: LookBack) {
+  drop_stale_keys()
   shown = review.shown()
   title_bar("Looking back")
   ui.canvas(
@@ -173,7 +174,8 @@ fn look_back_lines(review: LookBack, shown: Game) {
     if review.found_nothing { "Nothing earlier to point out." } else { " " },
     style: tone_style(:warning),
   )
-  ui.label("Left/Right step  Up start  Down now  Tab find remark  Esc back", style: Style {
-    dim: true,
-  })
+  ui.label(
+    "Left/Right step  Up start  Down now  Tab find remark  Enter play on  Esc back",
+    style: Style { dim: true },
+  )
 }
