@@ -34,6 +34,15 @@ pub type App {
     @game.turns.last() is some(turn) and turn.move is :swing and not turn.before.is_shut
   }
 
+  // A hint is always the advice for the game as it is now, and stays until that changes.
+  claim if @hint is some(advice) {
+    @game.outcome() is none and @game.position.turn == @player and advice == coach.advice(@game)
+  }
+
+  claim every method {
+    if old @hint is not none and identical(@game, old @game) { @hint is not none }
+  }
+
   // Nobody changes sides, or opponents, in the middle of a game.
   claim every method { @player == old @player and @level == old @level }
 
@@ -157,7 +166,13 @@ fn App.attempt(edit self, move: Move) {
 
 // Shows the coach's advice, and points at the piece that it names.
 pub fn App.ask_coach(edit self) {
-  claim identical(@game, old @game)
+  // The opponent's luck is left alone too, so asking doesn't change its replies.
+  claim identical(@game, old @game) and identical(@rng, old @rng)
+  claim if @is_players_turn() {
+    @hint is not none and @held is none
+  } else {
+    identical(self, old self)
+  }
 
   if not @is_players_turn() { return }
   advice = coach.advice(@game)

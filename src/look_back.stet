@@ -17,6 +17,10 @@ pub type LookBack {
 }
   claim @played <= @game.turns.size
 
+  // The remark is always about the turn that's shown.
+  claim @remark == remark_at(@game, @played, @player)
+  claim every method { identical(@game, old @game) and @player == old @player }
+
 // It opens at the present position.
 pub fn LookBack.new(game: Game, player: Army) -> LookBack {
   LookBack { game, player, played: game.turns.size }
@@ -24,6 +28,8 @@ pub fn LookBack.new(game: Game, player: Army) -> LookBack {
 
 // The game as it stood in the position that's shown.
 pub fn LookBack.shown(self) -> Game {
+  claim result.turns == @game.turns[..@played]
+
   if @played < @game.turns.size { @game.before_turn(@played) } else { @game }
 }
 
@@ -48,6 +54,17 @@ fn LookBack.go_to(edit self, played: Size) {
 
 // Goes to the player's nearest earlier turn that has a remark, or else stays.
 pub fn LookBack.go_to_earlier_remark(edit self) {
+  claim if @found_nothing {
+    @played == old @played
+  } else {
+    @played < old @played and @game.turns[@played].before.turn == @player and @remark is not none
+  }
+
+  // It passes over none of them.
+  claim every index in (if @found_nothing { 0 } else { @played + 1 })..old @played {
+    @game.turns[index].before.turn != @player or remark_at(@game, index, @player) is none
+  }
+
   for index in reverse 0..@played {
     if @game.turns[index].before.turn != @player { continue }
     remark = remark_at(@game, index, @player) else continue
