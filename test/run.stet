@@ -48,8 +48,13 @@ fn main() {
   wait_for(terminal, edit screen, "[Condiments]")
   terminal.add("\r".bytes)
   wait_for(terminal, edit screen, "BUTTER")
+  terminal.add("c".bytes)
+  wait_for(terminal, edit screen, "Try ")
   terminal.add("d".bytes)
   wait_for(terminal, edit screen, "╪═╪")
+  terminal.add("rk\t".bytes)
+  wait_for(terminal, edit screen, "Turn 1 of")
+  wait_for(terminal, edit screen, "Nothing earlier to point out.")
 
   // The slowest thing that the program does is the strongest level's search.
   terminal.add("naoo\r".bytes)
