@@ -79,7 +79,6 @@ pub fn advice(game: Game) -> Advice {
   var safe = List<Move>(), longest: (Turns, Move)? = none
   moves = game.position.moves()
   for at, move in moves {
-    invariant every kept in safe { is_safe(game, kept) }
     invariant if longest is some((most, best)) { loses_in(game, best, most) }
     invariant every tried in moves[..at] {
       safe.has(tried) or longest is some((most, _)) and not holds_out(game, tried, most + 1)

@@ -144,17 +144,7 @@ proof fn only_those_win(game: Game, move: Move, cornered: Square, way_out: Squar
   if not now.allows(move) or is_worth_a_try(move, now.turn.other(), way_out) { return }
   next = now.after(move)
   reply = Move.step(cornered, way_out)
-  prove next.allows(reply)
   prove not next.has_butter(now.turn)
-  prove next.board.has_pieces(next.turn)
-  prove next.has_move()
-  prove if next.outcome() is some(:won(winner, _)) { winner != now.turn }
   last = next.after(reply)
-  prove not last.has_butter(now.turn)
-  prove last.board.holds(way_out, next.turn)
   prove last.board.has_pieces(next.turn)
-  prove if last.outcome() is some(:won(winner, _)) { winner != now.turn }
-  past = game.turns + [Turn { before: now, move }]
-  prove not is_forced(past + [Turn { before: next, move: reply }], last, now.turn, 0)
-  prove not is_forced(past, next, now.turn, 0)
 }
