@@ -54,6 +54,7 @@
   at most, and Tab about five in a game of 100 turns.
 - The same game so far always gets the same advice, at every level. Following it usually beats Mild.
 - A hint takes the place of the line about the last move. An undo with nothing to take back leaves it.
+  Asking for one is a command, so it ends an earlier refusal.
 - A look-back has no cursor, and lights the squares of the move that led to the position shown. "Now"
   has no remark, but gives the result of a finished game, or the warning of a threat.
 - "Nothing earlier to point out." lasts until the next step, and doesn't hide that turn's remark.

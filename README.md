@@ -49,6 +49,26 @@ in front of it, and shove that onto the dish with a piece of height 2.
 
 On the board, Enter, Space and `d` do nothing during the opponent's turn, until its reply is shown.
 
+## The coach
+A side *can win in N* if it can force a win within N of its own turns, whatever the other does. The
+coach looks as far as 3, and goes by all the rules, so a draw by repetition is a way out. A move is
+*safe* if it neither loses at once nor lets the other side win in 3.
+
+On your turn, `c` gives your quickest win, or else a safe move, or else the move that holds out
+longest. It moves the cursor to that piece, and the hint stays until the game changes.
+
+`r` looks back over the game, during it or after the end, while the opponent waits. The coach points
+out where you missed a win, slipped or had no safe move, and where they could win.
+
+| Key in a look-back | What it does |
+|-|-|
+| Left and Right, or `h` and `l` | Step one turn |
+| Up and Down, or `k` and `j` | Jump to the start, or to now |
+| Tab | Go to your nearest earlier turn that has a remark |
+| Enter or Space | Play on from here, taking back the later turns |
+| Esc or `r` | Return to the game as you left it |
+| `n`, `?`, `q` | New game, rules, quit |
+
 ## What's proved
 **The board**
 - Each door square meets exactly one shelf square, which meets it back.
@@ -83,8 +103,22 @@ On the board, Enter, Space and `d` do nothing during the opponent's turn, until 
   whether a finished game was won, lost or drawn, and gives no such verdict on an unfinished one. An
   answer to a refused command never outlasts a move or an undo.
 
-The proofs stop at the commands and the prompt's text, so they don't cover the keys or the screen.
-Apart from the line on crashing, they say nothing about a call that crashes.
+**The coach**
+- It finds a win in up to 3 exactly when one can be forced, counting the door's rest and the game's
+  repetitions so far. It gives the least number of turns, and a move that wins in that many.
+- Failing that, it gives a safe move if there is one, and otherwise one that no other move outlasts.
+  The move that it advises is always allowed, and is safe whenever any move is.
+- Each turn gets the first remark that applies, or none if none does, with the right number of turns
+  and a move that does win or is safe.
+- A hint is always the advice for the game as it stands, which depends on nothing else, and stays until
+  the game changes. Asking leaves the game and the opponent's luck alone.
+- A look-back's remark is about the turn that it's on, in the game as it stood then. Looking for an
+  earlier remark stops at the nearest one on a turn of yours, and stays put only if there's none.
+- Going back to an earlier turn keeps exactly the turns before it, and that game is unfinished.
+
+The proofs stop at the commands, the coach's findings and the prompt's text, so they don't cover the
+keys, the screen or the coach's words. Apart from the line on crashing, they say nothing about a call
+that crashes.
 
 ## What's only tested
 - The pieces' heights, where they start and who goes first.
@@ -93,7 +127,12 @@ Apart from the line on crashing, they say nothing about a call that crashes.
   out as a game.
 - The keys, the cursor, picking up a piece, the menu, pausing, and the other words on the screen, such
   as why a move was refused or how a game was won.
-- That the warning and a refusal are both on a screen of 79 by 24.
+- That the warning, a refusal and a hint are all on a screen of 79 by 24.
+- That following the advice beats Mild, in four games. By hand, it won 193 of 200.
+- The coach's words, where a hint puts the cursor, and a look-back's steps, keys and screen, including
+  that the opponent waits, that its replies don't change, and that Enter plays on from the turn shown.
+- That the coach is quick enough in a game of 100 turns. By hand, a hint, a step or Tab took at most
+  0.2 s in 40 such games.
 - That keys typed during the opponent's search make no move, and that no other key is lost. Generated
   keys are compared with the same keys typed after the reply.
 - The picture, the marks for who would be shoved, and the slam's animation. Tests read generated
@@ -102,7 +141,8 @@ Apart from the line on crashing, they say nothing about a call that crashes.
   has a contrast of at least 3 to 1 on every square, the armies share no color, and lit squares differ
   from unlit ones. The shelves, dishes and cursor are only checked to differ from their backgrounds.
 
-Slams are also compared with a separate model, on generated boards and in random games.
+Slams are also compared with a separate model, on generated boards and in random games. So are the
+coach's advice and remarks, in generated endgames.
 
 ## What's checked at run time
 Indexes and arithmetic that the compiler can't prove safe, such as some in the search and the drawing.
