@@ -76,6 +76,12 @@ pub fn LookBack.go_to_earlier_remark(edit self) {
 }
 
 fn remark_at(game: Game, index: Size, player: Army) -> Remark? {
+  claim if index < game.turns.size {
+    result == coach.remark(game.before_turn(index), game.turns[index].move, player)
+  } else {
+    result is none
+  }
+
   turn = try game.turns.get(index)
   coach.remark(game.before_turn(index), turn.move, player)
 }
