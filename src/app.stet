@@ -175,7 +175,7 @@ pub fn App.ask_coach(edit self) {
   }
 
   if not @is_players_turn() { return }
-  advice = coach.advice(@game)
+  advice = @hint else coach.advice(@game)
   @hint = advice
   @put_back()
   if advice.move() is :step(from, _) { @point_at(from) }

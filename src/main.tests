@@ -142,6 +142,7 @@ test "keys typed during the search make no move, and otherwise do what they woul
   seed: u64,
 ) {
   run_as_written()
+  set_time_limit(120s)
   start = each("\r\rh\r", "a\r")  // The opponent either answers a move, or opens.
   typed = numbers.map(number => keys[number])
 

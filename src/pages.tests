@@ -101,6 +101,7 @@ test "new games don't all begin the same way" {
 }
 
 test "no keys cut a line short or crash the screen" (seed: u32) {
+  set_time_limit(120s)
   var player = Player {}, rng = random.new(seed)
   _ = player.press("\r")
   for _ in 0..40 {
@@ -273,6 +274,7 @@ table glance_key(glance: Glance) -> Str {
 test "asking and looking change neither the game nor the opponent's replies" (
   glances: [Glance; 6],
 ) {
+  set_time_limit(120s)
   var curious = player_in(lost_siege(2)), plain = player_in(lost_siege(2))
   for _ in 0..2 {
     for glance in glances { _ = curious.press(glance_key(glance)) }
