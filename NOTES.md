@@ -1,8 +1,7 @@
 # Notes
 
 ## Open questions
-- If my move leaves them nothing but a slam that loses, is that a win in 1 or in 2? The coach says 1,
-  since it counts the turns that the winner takes. So it also sees such a win after a third turn.
+None.
 
 ## Rules that must always hold
 1. Each door square meets exactly one shelf square, and that square meets it back.
@@ -21,6 +20,9 @@
     It goes by all the rules, including the door's rest and the repetitions up to that position.
 12. Asking and looking change nothing, neither the game nor the opponent's replies, unless I choose to
     play on.
+13. The only move that `p` ever plays is the one that `c` would name.
+14. A game played with `p` goes just as if I'd made the same moves by hand, including the opponent's
+    replies.
 
 ## Other rules that a player would notice
 - Backward is away from the hinge, along the shelf, whoever owns the piece. Friends shove each
@@ -44,17 +46,26 @@
   the square under the cursor, and otherwise that of the prompt.
 - The opponent takes a draw by repetition when it's behind, and avoids one when it's ahead. It sees
   such a draw as far ahead as it sees anything else, whichever side's move would make it.
-- Enter, Space and `d`, typed on the board during the opponent's turn, are dropped. So are Enter and
-  Space in a look-back, if they were typed during its search. Once its reply is on the screen they
+- Enter, Space, `d` and `p`, typed on the board during the opponent's turn, are dropped. So are Enter
+  and Space in a look-back, if they were typed during its search. Once its reply is on the screen they
   count at once, and a slam is on the screen from its first frame.
 - Other keys wait while the opponent searches, which takes Fiery up to about a second, and then do
   their jobs in order. So do Enter and Space in the menu. A waiting `u` or `n` doesn't make a move that
-  was typed behind it count. A waiting `c` gives advice on the position after the reply.
+  was typed behind it count. A waiting `c` gives advice on the position after the reply. A `p`
+  doesn't wait as `c` does, since that would break rule 9.
 - Every key waits while the coach thinks, and then does its job. A hint or a step takes about a second
-  at most, and Tab about five in a game of 100 turns.
+  at most, and Tab about five in a game of 100 turns. A key that waits behind `p` finds that it's the
+  opponent's turn, so a quick `pp` plays one move.
+- A move that leaves them nothing but a losing slam is a win in 1, since only the winner's turns
+  count. So the coach also sees such a win after a third turn.
 - The same game so far always gets the same advice, at every level. Following it usually beats Mild.
 - A hint takes the place of the line about the last move. An undo with nothing to take back leaves it.
   Asking for one is a command, so it ends an earlier refusal.
+- Every hint ends with "Press p to play it." No remark in a look-back does.
+- The coach calls a swing "shut the door" or "open the door" after a colon, and otherwise "shutting
+  the door" or "opening the door".
+- `p` puts back any held piece, and leaves the cursor on the square that the piece went to, or where
+  it was after a swing. Where `c` does nothing, so does `p`.
 - A look-back has no cursor, and lights the squares of the move that led to the position shown. "Now"
   has no remark, but gives the result of a finished game, or the warning of a threat.
 - "Nothing earlier to point out." lasts until the next step, and doesn't hide that turn's remark.
