@@ -64,6 +64,22 @@ fn move_name(move: Move, before: Position) -> Text {
   }
 }
 
+// A move as part of a sentence, where "shut the door" wouldn't read well.
+fn move_as_noun(move: Move, before: Position) -> Text {
+  match move {
+    :swing => if before.is_shut { "opening the door" } else { "shutting the door" }
+    :step(_, _) => move_name(move, before)
+  }
+}
+
+// A square keeps its case even here, since b1 isn't B1.
+fn move_as_sentence_start(move: Move, before: Position) -> Text {
+  match move {
+    :swing => if before.is_shut { "Opening the door" } else { "Shutting the door" }
+    :step(_, _) => move_name(move, before)
+  }
+}
+
 fn how_to_win(win: Win, position: Position) -> Text {
   "win in {win.turns}: {move_name(win.move, position)}."
 }
@@ -71,8 +87,9 @@ fn how_to_win(win: Win, position: Position) -> Text {
 pub fn hint(advice: Advice, position: Position) -> Text {
   match advice {
     :win(win) => "You can {how_to_win(win, position)}"
-    :safe(move) => "Try {move_name(move, position)}."
-    :hold_out(move) => "No move is safe. {move_name(move, position)} holds out longest."
+    :safe(move) => "Try {move_as_noun(move, position)}."
+    :hold_out(move) =>
+      "No move is safe. {move_as_sentence_start(move, position)} holds out longest."
   }
 }
 
@@ -81,7 +98,7 @@ fn remark(noted: Remark, position: Position) -> Text {
     :missed_win(win) => "A missed win. You could {how_to_win(win, position)}"
     :slip(turns, safe) => {
       cost = if turns == 0 { Text("It loses at once.") } else { "They can then win in {turns}." }
-      "A slip. {cost} Safe was {move_name(safe, position)}."
+      "A slip. {cost} Safe was {move_as_noun(safe, position)}."
     }
     :nothing_safe => "No move was safe."
     :their_win(win) => "They can {how_to_win(win, position)}"

@@ -136,9 +136,29 @@ test "the square under the cursor is described from the leftovers' side too" {
 }
 
 test "a hint names a swing by what it would do" {
-  expect hint(:safe(:swing), Position {}) == "Try shut the door."
-  expect hint(:hold_out(:swing), Position { is_shut: true })
-    == "No move is safe. open the door holds out longest."
+  (open, shut) = (Position {}, Position { is_shut: true })
+  win = Advice.win(Win { turns: 2, move: :swing })
+  (advice, position, words) = each(
+    (win, open, "You can win in 2: shut the door."),
+    (win, shut, "You can win in 2: open the door."),
+    (Advice.safe(:swing), open, "Try shutting the door."),
+    (Advice.safe(:swing), shut, "Try opening the door."),
+    (Advice.hold_out(:swing), open, "No move is safe. Shutting the door holds out longest."),
+    (Advice.hold_out(:swing), shut, "No move is safe. Opening the door holds out longest."),
+  )
+  expect hint(advice, position) == words
+}
+
+test "a fridge square stays in lowercase at the start of a sentence" {
+  expect hint(:hold_out(:step(square("b1"), square("a1"))), Position { turn: :leftovers })
+    == "No move is safe. b1 to a1 holds out longest."
+}
+
+test "a slip names a safe swing by what it would have done" {
+  expect remark(:slip(1, :swing), Position {})
+    == "A slip. They can then win in 1. Safe was shutting the door."
+  expect remark(:slip(3, :swing), Position { is_shut: true })
+    == "A slip. They can then win in 3. Safe was opening the door."
 }
 
 test "each remark has its words" {
