@@ -52,7 +52,8 @@ On the board, Enter, Space and `d` do nothing during the opponent's turn, until 
 ## The coach
 A side *can win in N* if it can force a win within N of its own turns, whatever the other does. The
 coach looks as far as 3, and goes by all the rules, so a draw by repetition is a way out. A move is
-*safe* if it neither loses at once nor lets the other side win in 3.
+*safe* if it neither loses at once nor lets the other side win in 3. A move that leaves them nothing
+but a losing slam is a win in 1.
 
 On your turn, `c` gives your quickest win, or else a safe move, or else the move that holds out
 longest. It moves the cursor to that piece, and the hint stays until the game changes.

@@ -11,6 +11,12 @@ test "it gives the quickest win" {
   expect advice(lost_siege(11)) == :win(Win { turns: 1, move: :swing })
 }
 
+test "a move that leaves them nothing but a losing slam is a win in 1" {
+  game = Game.new(Position { board: board_of(["T....|..M.m"]), door_just_moved: true })
+  expect played(game, step("c1", "d2")).position.moves() == [:swing]
+  expect advice(game) == :win(Win { turns: 1, move: step("c1", "d2") })
+}
+
 test "it finds the only two safe moves of 18, and suggests one" {
   game = lost_siege(6)
   safe = game.position.moves().filter(move => turns_to_lose(game, move) is none)
