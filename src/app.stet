@@ -181,6 +181,21 @@ pub fn App.ask_coach(edit self) {
   if advice.move() is :step(from, _) { @point_at(from) }
 }
 
+// Plays the coach's advice, and points at the square that the piece went to.
+pub fn App.follow_coach(edit self) {
+  // It plays just the move that a hint names, and leaves the opponent's luck alone.
+  claim if (old self).is_players_turn() {
+    is_one_move_on(old @game, coach.advice(old @game).move(), @game) and identical(@rng, old @rng)
+  } else {
+    identical(self, old self)
+  }
+
+  @ask_coach()
+  move = @hint?.move() else return
+  @attempt(move)
+  if move is :step(_, to) { @point_at(to) }
+}
+
 pub fn App.let_opponent_move(edit self) {
   // The opponent never moves for the player.
   claim if (old @game).position.turn == @player { identical(@game, old @game) }

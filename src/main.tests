@@ -66,7 +66,7 @@ test "Esc and a key that arrives with it both count" {
 // Every key that does something, apart from q, after which there's no screen to compare.
 const keys: List<Text> = [
   "\x1b", "\r", " ", "\t", "\x1b[A", "\x1b[B", "\x1b[C", "\x1b[D", "h", "j", "k", "l", "f", "d",
-  "u", "n", "?", "a", "o", "c", "r",
+  "u", "n", "?", "a", "o", "c", "r", "p",
 ]
 
 test "two keys do the same whether they arrive together or apart" {
@@ -94,6 +94,15 @@ test "d typed during the search swings nothing, and a fresh d does at once" {
     .contains("You slammed the door.")
 }
 
+test "p typed during the opponent's turn plays nothing, and a fresh p does at once" {
+  run_as_written()
+  start = "\rp"
+  replied = screen_after([(1s, start), (3s, "")])
+  expect replied.contains("Your turn.") and replied.contains("They ")
+  expect screen_after([(1s, start), (each(1s, 1.2s, in_search), "p"), (3s, "")]) == replied
+  expect screen_after([(1s, start), (in_search, "p"), (after_reply, "px")]).contains("thinking")
+}
+
 test "a whole move typed during the search only moves the cursor" {
   run_as_written()
   screen = screen_after([(1s, opening), (in_search, "lj\rh\r")])
@@ -101,9 +110,10 @@ test "a whole move typed during the search only moves the cursor" {
   expect screen.contains("C3: Empty") and not screen.contains("▲")
 }
 
-test "an undo or a new game during the search leaves no reply, and a d after it plays nothing" {
+test "an undo or a new game during the search leaves no reply, and no move after it counts" {
   run_as_written()
-  screen = screen_after([(1s, opening), (in_search, each("u", "n\r", "ud", "n\rd")), (5s, "")])
+  typed = each("u", "n\r", "ud", "n\rd", "up", "n\rp")
+  screen = screen_after([(1s, opening), (in_search, typed), (5s, "")])
   expect flat_board(screen.cut('\n').1 else panic("it has a title")) == Board.start()
   expect screen.contains("Your turn.") and screen.contains("The door is open. Shutting it")
   expect not screen.contains("They ")
@@ -119,12 +129,12 @@ test "a look-back that's opened during the search doesn't play on until a fresh 
 
 type KeyNumber = Int where 0 <= it < keys.size
 
-// The keys that are left without Enter, Space and d on the board, where they start, or in a
+// The keys that are left without Enter, Space, d and p on the board, where they start, or in a
 // look-back.
 fn without_moves(typed: [Text]) -> Text {
   var kept = "", in_menu = false, in_rules = false
   for key in typed {
-    if in_menu or in_rules or key is not "\r" | " " | "d" { kept.add(key) }
+    if in_menu or in_rules or key is not "\r" | " " | "d" | "p" { kept.add(key) }
     if key == "?" {
       in_rules = not in_rules
     } else if in_rules {

@@ -107,7 +107,7 @@ test "no keys cut a line short or crash the screen" (seed: u32) {
   for _ in 0..40 {
     keys = rng.choice([
       "\t\r\t\r", "\t\r\t\r", "d", "h", "j", "k", "l", "f", "\r", "u", "?\x1b", "na\r", "\x1b",
-      "c", "rh", "r\t", "rh\r",
+      "c", "p", "rh", "r\t", "rh\r",
     ]) else panic("there are keys")
     _ = player.press(keys)
     expect not player.wait(500ms).replace("thinking…", "").contains("…")
@@ -257,6 +257,20 @@ test "playing on from earlier drops the hint and the held piece, and from now ch
 test "turns that are played over don't count as repeats" {
   var player = player_in(stalled_siege())
   expect player.press("rhhhh\rc").contains("No move is safe.")
+}
+
+test "p does nothing in a look-back, the menu or the rules, and plays a safe move on the board" {
+  var player = player_in(lost_siege(6))
+  for page_key in ["r", "rh", "n", "?"] {
+    page = player.press(page_key)
+    expect player.press("p") == page and player.game() == lost_siege(6)
+    _ = player.press("\x1b")
+  }
+
+  hint = player.press("c")
+  _ = player.press("p")
+  expect hint.contains("Try C1 to D2.") and player.game() == continued(lost_siege(6), ["C1-D2"])
+    or hint.contains("Try E3 to E2.") and player.game() == continued(lost_siege(6), ["E3-E2"])
 }
 
 type Glance = ask | look | back | forward | start | now | find

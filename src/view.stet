@@ -42,7 +42,7 @@ pub fn show(edit state: App) {
 // drawn.
 fn drop_stale_keys() {
   if TypeAhead.is_stale() {
-    ui.intercept_keys(event => event is :key(:enter | :char(' ' | 'd'), _))
+    ui.intercept_keys(event => event is :key(:enter | :char(' ' | 'd' | 'p'), _))
   }
 }
 
@@ -146,6 +146,7 @@ fn handle_keys(edit state: App) {
   if ui.is_pressed(:char('d')) { state.swing_door() }
   if ui.is_pressed(:char('u')) { state.undo() }
   if ui.is_pressed(:char('c')) { state.ask_coach() }
+  if ui.is_pressed(:char('p')) { state.follow_coach() }
 }
 
 pub fn show_look_back(edit review: LookBack) {

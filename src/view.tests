@@ -4,7 +4,7 @@ import ./board { Army, Board, Piece, Square }
 import ./coach
 import ./diagrams { board_of, square }
 import ./game { Game }
-import ./games { lost_siege, stalled_siege }
+import ./games { continued, lost_siege, stalled_siege }
 import ./opponent { Level }
 import ./position { Move }
 import ./screens { flat_board, folded_board, squares_marked }
@@ -206,7 +206,7 @@ test "a key that's dropped doesn't cut the opponent's slam short" {
   var table = Table { state: App.new(:leftovers, :mild, 1, game) }
   _ = table.press("")
   table.session.advance(pause_before_reply)
-  _ = table.press(each("\r", " ", "d"))
+  _ = table.press(each("\r", " ", "d", "p"))
   expect table.state.slam_frame == 0
 }
 
@@ -232,7 +232,7 @@ test "a refusal brings no warning if there's no threat" {
   expect screen.contains("e4: Empty")
 }
 
-type Command = point(Square) | select | put_back | swing | undo | ask
+type Command = point(Square) | select | put_back | swing | undo | ask | follow
 
 test "whatever the player tries, a threat and any refusal are both on the screen" (
   start: Position,
@@ -254,6 +254,7 @@ test "whatever the player tries, a threat and any refusal are both on the screen
       :swing => table.state.swing_door()
       :undo => table.state.undo()
       :ask => table.state.ask_coach()
+      :follow => table.state.follow_coach()
     }
 
     screen = table.press("")
@@ -326,4 +327,65 @@ test "c does nothing on the opponent's turn, or after the end" {
   var table = table_at(lost_siege(each(7, 12)), :condiments)
   before = table.press("")
   expect table.press("c") == before and table.state.cursor == square("B2")
+}
+
+test "p plays a win with no hint showing, and u takes it back" {
+  var table = table_at(lost_siege(7), :leftovers)
+  expect table.press("p").contains("You moved the dumpling from C3 to D2.")
+  expect table.state.game == lost_siege(8) and table.state.cursor == square("D2")
+  _ = table.press("u")
+  expect table.state.game == lost_siege(7)
+  expect table.press("c").contains("You can win in 3: C3 to D2.")
+}
+
+test "p puts a held piece back, and ends the hint and the refusal" {
+  var table = table_at(lost_siege(8), :condiments)
+  mark = each("holds out longest", "That piece doesn't move that way.", "▲")
+  expect table.press("clllj\rllllll\r").contains(mark)
+  expect table.state.held == square("B4") and table.state.cursor == square("e4")
+
+  expect not table.press("p").contains(mark)
+  expect table.state.game == continued(lost_siege(8), ["E3-E2"])
+  expect table.state.held is none and table.state.cursor == square("E2")
+  expect table.state.game.position.board.holds(square("B4"), :condiments)
+}
+
+test "p shows a winning slam, and another p does nothing" {
+  var table = table_at(lost_siege(11), :leftovers)
+  expect table.press("c").contains("You can win in 1: shut the door.")
+  _ = table.press("p")
+  var screens = List<Text>()
+  for _ in 0..picture.slam_frames { screens.push(table.wait(frame_time)) }
+  expect screens.any(screen => screen.contains("S L A M !"))
+
+  won = table.press("")
+  expect won.contains("You win! The butter is yours.")
+  expect table.press("p") == won and table.state.game == lost_siege()
+}
+
+test "p holds out by a swing, and leaves the cursor where it was" {
+  game = continued(lost_siege(4), ["swing", "C3-D2"])
+  var table = table_at(game, :condiments)
+  expect table.press("jjhc").contains("No move is safe. Shutting the door holds out longest.")
+  _ = table.press("p")
+  expect table.state.game == continued(game, ["swing"]) and table.state.cursor == square("C4")
+}
+
+test "p takes the cursor across with a crossing" {
+  game = Game.new(Position {
+    board: board_of([".S...|.....", ".....|.....", ".....|m...."]),
+    is_shut: true,
+  })
+
+  var table = table_at(game, :condiments)
+  expect table.press("p").contains("You crossed with the soy sachet from D1 to d1.")
+  expect table.state.cursor == square("d1")
+}
+
+test "p does nothing on the opponent's turn, or after the end" {
+  game = lost_siege(each(7, 12))
+  var table = table_at(game, :condiments)
+  before = table.press("")
+  expect table.press("p") == before
+  expect table.state.game == game and table.state.cursor == square("B2")
 }
