@@ -44,10 +44,12 @@ in front of it, and shove that onto the dish with a piece of height 2.
 | `d` | Swing the door |
 | `u` | Take back your last move |
 | `c` | Ask the coach for a hint |
+| `p` | Play the coach's move |
 | `r` | Look back over the game |
 | `n`, `?`, `q` | New game, rules, quit |
 
-On the board, Enter, Space and `d` do nothing during the opponent's turn, until its reply is shown.
+On the board, Enter, Space, `d` and `p` do nothing during the opponent's turn, until its reply is
+shown.
 
 ## The coach
 A side *can win in N* if it can force a win within N of its own turns, whatever the other does. The
@@ -57,6 +59,9 @@ but a losing slam is a win in 1.
 
 On your turn, `c` gives your quickest win, or else a safe move, or else the move that holds out
 longest. It moves the cursor to that piece, and the hint stays until the game changes.
+
+`p` plays that move for you, whether or not you've asked for the hint. It's your move like any other,
+so `u` takes it back.
 
 `r` looks back over the game, during it or after the end, while the opponent waits. The coach points
 out where you missed a win, slipped or had no safe move, and where they could win.

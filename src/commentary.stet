@@ -85,12 +85,14 @@ fn how_to_win(win: Win, position: Position) -> Text {
 }
 
 pub fn hint(advice: Advice, position: Position) -> Text {
-  match advice {
+  suggestion = match advice {
     :win(win) => "You can {how_to_win(win, position)}"
     :safe(move) => "Try {move_as_noun(move, position)}."
     :hold_out(move) =>
       "No move is safe. {move_as_sentence_start(move, position)} holds out longest."
   }
+
+  "{suggestion} Press p to play it."
 }
 
 fn remark(noted: Remark, position: Position) -> Text {

@@ -146,12 +146,12 @@ test "a hint names a swing by what it would do" {
     (Advice.hold_out(:swing), open, "No move is safe. Shutting the door holds out longest."),
     (Advice.hold_out(:swing), shut, "No move is safe. Opening the door holds out longest."),
   )
-  expect hint(advice, position) == words
+  expect hint(advice, position) == "{words} Press p to play it."
 }
 
 test "a fridge square stays in lowercase at the start of a sentence" {
   expect hint(:hold_out(:step(square("b1"), square("a1"))), Position { turn: :leftovers })
-    == "No move is safe. b1 to a1 holds out longest."
+    == "No move is safe. b1 to a1 holds out longest. Press p to play it."
 }
 
 test "a slip names a safe swing by what it would have done" {

@@ -141,6 +141,13 @@ test "the board's help line and the rules give c and r, and a finished game poin
   expect player.press("?").contains(each("c  hint", "r  look back"))
 }
 
+test "the rules give p, and the board's help line has no room for it" {
+  var player = player_in(Game.new())
+  expect status(player.press(""))[4]
+    == "arrows Enter Tab  d door  u undo  c hint  r look back  n new  ? rules  q quit"
+  expect player.press("?").contains(each("p  play the hint", "Press ? or Esc to go back."))
+}
+
 test "Tab goes back through a lost game to the slip, and Esc shows the game again" {
   var player = player_in(lost_siege())
   lost = player.press("")
@@ -271,6 +278,18 @@ test "p does nothing in a look-back, the menu or the rules, and plays a safe mov
   _ = player.press("p")
   expect hint.contains("Try C1 to D2.") and player.game() == continued(lost_siege(6), ["C1-D2"])
     or hint.contains("Try E3 to E2.") and player.game() == continued(lost_siege(6), ["E3-E2"])
+}
+
+test "a hint mentions p, and the remark on ignoring it doesn't" {
+  game = continued(lost_siege(4), ["C4-D3", "C3-D2", "swing", "e2-e3"])
+  var player = player_in(game)
+  expect status(player.press("c"))[1] == "Try shutting the door. Press p to play it."
+  _ = player.press("hhh\rk\r")
+  expect status(player.press("rh"))[..2] == [
+    "Turn 9 of 9   You played: E2 to E1.",
+    "A slip. They can then win in 1. Safe was shutting the door.",
+  ]
+  expect not player.press("").contains("Press p")
 }
 
 type Glance = ask | look | back | forward | start | now | find

@@ -335,7 +335,7 @@ test "p plays a win with no hint showing, and u takes it back" {
   expect table.state.game == lost_siege(8) and table.state.cursor == square("D2")
   _ = table.press("u")
   expect table.state.game == lost_siege(7)
-  expect table.press("c").contains("You can win in 3: C3 to D2.")
+  expect table.press("c").contains("You can win in 3: C3 to D2. Press p to play it.")
 }
 
 test "p puts a held piece back, and ends the hint and the refusal" {
@@ -352,7 +352,7 @@ test "p puts a held piece back, and ends the hint and the refusal" {
 
 test "p shows a winning slam, and another p does nothing" {
   var table = table_at(lost_siege(11), :leftovers)
-  expect table.press("c").contains("You can win in 1: shut the door.")
+  expect table.press("c").contains("You can win in 1: shut the door. Press p to play it.")
   _ = table.press("p")
   var screens = List<Text>()
   for _ in 0..picture.slam_frames { screens.push(table.wait(frame_time)) }
@@ -366,7 +366,8 @@ test "p shows a winning slam, and another p does nothing" {
 test "p holds out by a swing, and leaves the cursor where it was" {
   game = continued(lost_siege(4), ["swing", "C3-D2"])
   var table = table_at(game, :condiments)
-  expect table.press("jjhc").contains("No move is safe. Shutting the door holds out longest.")
+  expect table.press("jjhc")
+    .contains("No move is safe. Shutting the door holds out longest. Press p to play it.")
   _ = table.press("p")
   expect table.state.game == continued(game, ["swing"]) and table.state.cursor == square("C4")
 }
