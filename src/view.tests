@@ -161,18 +161,21 @@ fn keys_between(from: Square, to: Square) -> Text {
     + "k".repeat(max(-shelves, 0))
 }
 
+fn keys_to_play(move: Move, cursor: Square) -> Text {
+  match move {
+    :swing => "d"
+    :step(from, to) => "{keys_between(cursor, from)}\r{keys_between(from, to)}\r"
+  }
+}
+
 test "a good player wins a whole game by keys, with either army" {
   set_time_limit(120s)
   var table = Table { state: App.new(each(Army.all), :mild, 1) }, rng = random.new(1)
   _ = table.press("")
   while table.state.game.outcome() is none {
     if table.state.is_players_turn() {
-      keys = match opponent.choose(table.state.game, :tangy, edit rng) else panic("it has a move") {
-        :swing => Text("d")
-        :step(from, to) => "{keys_between(table.state.cursor, from)}\r{keys_between(from, to)}\r"
-      }
-
-      _ = table.press(keys)
+      move = opponent.choose(table.state.game, :tangy, edit rng) else panic("it has a move")
+      _ = table.press(keys_to_play(move, table.state.cursor))
       expect not table.state.is_players_turn()
     } else {
       _ = table.press("x")  // This skips a slam.
@@ -389,4 +392,24 @@ test "p does nothing on the opponent's turn, or after the end" {
   before = table.press("")
   expect table.press("p") == before
   expect table.state.game == game and table.state.cursor == square("B2")
+}
+
+test "a game with p goes just as one in which each hint is played by hand" {
+  set_time_limit(120s)
+  army = each(Army.all)
+  var by_p = table_at(Game.new(), army), by_hand = table_at(Game.new(), army)
+  while by_hand.state.game.outcome() is none {
+    if by_hand.state.is_players_turn() {
+      // By turns, p comes alone, after a hint and with a piece in hand.
+      keys = ["p", "cp", "\t\rp"][by_hand.state.game.turns.size % 3]
+      _ = by_hand.press("{keys.trim_suffix("p")}c")
+      move = by_hand.state.hint?.move() else panic("c gives a hint")
+      expect by_p.press(keys) == by_hand.press(keys_to_play(move, by_hand.state.cursor))
+    } else {
+      expect by_p.press("x") == by_hand.press("x")  // This skips a slam.
+      expect by_p.wait(pause_before_reply) == by_hand.wait(pause_before_reply)
+    }
+
+    expect by_p.state.game == by_hand.state.game
+  }
 }
