@@ -118,6 +118,9 @@ out where you missed a win, slipped or had no safe move, and where they could wi
   and a move that does win or is safe.
 - A hint is always the advice for the game as it stands, which depends on nothing else, and stays until
   the game changes. Asking leaves the game and the opponent's luck alone.
+- On your turn, playing the coach's move plays just the move that a hint would give. The game, the
+  cursor and the opponent's luck end up as if you'd made it by hand. At any other time, it changes
+  nothing.
 - A look-back's remark is about the turn that it's on, in the game as it stood then. Looking for an
   earlier remark stops at the nearest one on a turn of yours, and stays put only if there's none.
 - Going back to an earlier turn keeps exactly the turns before it, and that game is unfinished.
@@ -137,7 +140,9 @@ that crashes.
 - That following the advice beats Mild, in four games. By hand, it won 193 of 200.
 - The coach's words, where a hint puts the cursor, and a look-back's steps, keys and screen, including
   that the opponent waits, that its replies don't change, and that Enter plays on from the turn shown.
-- That the coach is quick enough in a game of 100 turns. By hand, a hint, a step or Tab took at most
+- That `p` works only on the board, and that whole games with it show the same screens and get the
+  same replies as by hand, in two games.
+ enough in a game of 100 turns. By hand, a hint, a step or Tab took at most
   0.2 s in 40 such games.
 - That keys typed during the opponent's search make no move, and that no other key is lost. Generated
   keys are compared with the same keys typed after the reply.

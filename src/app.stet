@@ -184,8 +184,9 @@ pub fn App.ask_coach(edit self) {
 // Plays the coach's advice, and points at the square that the piece went to.
 pub fn App.follow_coach(edit self) {
   // It plays just the move that a hint names, and leaves the opponent's luck alone.
+  claim identical(@rng, old @rng)
   claim if (old self).is_players_turn() {
-    is_one_move_on(old @game, coach.advice(old @game).move(), @game) and identical(@rng, old @rng)
+    if coach.advice(old @game) returns advice { is_one_move_on(old @game, advice.move(), @game) }
   } else {
     identical(self, old self)
   }
@@ -272,4 +273,34 @@ pub fn App.take_back_to(edit self, kept: Size) {
   @skip_slam()
   @hint = none
   @game = @game.before_turn(kept)
+}
+
+// Nothing calls this. It's a function because a claim can't make calls that edit an App.
+pub fn following_is_like_moving_by_hand(start: App) -> ProofOnly<Bool> {
+  require start.is_players_turn()
+  claim result
+
+  var followed = start, by_hand = start
+  followed.follow_coach()
+  by_hand.put_back()
+  match coach.advice(start.game).move() {
+    :swing => by_hand.swing_door()
+    :step(from, to) => {
+      by_hand.point_at(from)
+      by_hand.select()
+      prove by_hand.held == from
+      by_hand.point_at(to)
+      by_hand.select()
+    }
+  }
+
+  prove followed.game.turns == by_hand.game.turns
+  prove followed.game.position == by_hand.game.position
+
+  // At any one level, the opponent's replies depend only on the game and its luck.
+  proof_only(
+    identical(followed.game, by_hand.game)
+      and identical(followed.rng, by_hand.rng)
+      and followed.cursor == by_hand.cursor
+  )
 }
