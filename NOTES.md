@@ -55,7 +55,8 @@ None.
   doesn't wait as `c` does, since that would break rule 9.
 - Every key waits while the coach thinks, and then does its job. A hint or a step takes about a second
   at most, and Tab about five in a game of 100 turns. A key that waits behind `p` finds that it's the
-  opponent's turn, so a quick `pp` plays one move.
+  opponent's turn, so a quick `pp` plays one move. The time that `p` takes to think comes out of the
+  pause before the reply, or out of a slam's first frame.
 - A move that leaves them nothing but a losing slam is a win in 1, since only the winner's turns
   count. So the coach also sees such a win after a third turn.
 - The same game so far always gets the same advice, at every level. Following it usually beats Mild.

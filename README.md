@@ -143,7 +143,7 @@ that crashes.
 - That `p` works only on the board, and that whole games with it show the same screens and get the
   same replies as by hand, in two games.
  enough in a game of 100 turns. By hand, a hint, a step or Tab took at most
-  0.2 s in 40 such games.
+  0.2 s in 40 such games, and so did `p` at 112 points in a game of 1,000 turns.
 - That keys typed during the opponent's search make no move, and that no other key is lost. Generated
   keys are compared with the same keys typed after the reply.
 - The picture, the marks for who would be shoved, and the slam's animation. Tests read generated

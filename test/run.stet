@@ -55,6 +55,10 @@ fn main() {
   terminal.add("rk\t".bytes)
   wait_for(terminal, edit screen, "Turn 1 of")
   wait_for(terminal, edit screen, "Nothing earlier to point out.")
+  terminal.add("n\r".bytes)
+  wait_for(terminal, edit screen, "Your turn.")
+  terminal.add("prk".bytes)
+  wait_for(terminal, edit screen, "You played: ")
 
   // The slowest thing that the program does is the strongest level's search.
   terminal.add("naoo\r".bytes)
