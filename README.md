@@ -142,7 +142,7 @@ that crashes.
   that the opponent waits, that its replies don't change, and that Enter plays on from the turn shown.
 - That `p` works only on the board, and that whole games with it show the same screens and get the
   same replies as by hand, in two games.
- enough in a game of 100 turns. By hand, a hint, a step or Tab took at most
+- That the coach is quick enough in a game of 100 turns. By hand, a hint, a step or Tab took at most
   0.2 s in 40 such games, and so did `p` at 112 points in a game of 1,000 turns.
 - That keys typed during the opponent's search make no move, and that no other key is lost. Generated
   keys are compared with the same keys typed after the reply.
