@@ -76,6 +76,10 @@ out where you missed a win, slipped or had no safe move, and where they could wi
 | `n`, `?`, `q` | New game, rules, quit |
 
 ## What's proved
+The proofs cover what each command does, what the coach finds, and the text of the *prompt*, which is
+the first line under the board. They don't cover the keys, the screen or the coach's words. Only the
+line on crashing rules out a crash. A *slam* is shutting the door.
+
 **The board**
 - Each door square meets exactly one shelf square, which meets it back.
 - After a slam, each piece is where the shoving rule puts it, going only by the board before the slam.
@@ -93,8 +97,8 @@ out where you missed a win, slipped or had no safe move, and where they could wi
   same door, equally free to move. Otherwise the game goes on. Nothing is played after the end.
 - Undoing a move gives back exactly the earlier game. Your undo goes back to just before your last
   move, if you've made one, and it's then your turn, even if the game had ended.
-- Your move, swing or undo can't crash, unless memory runs out. That doesn't cover drawing it, or the
-  opponent's search.
+- A move, swing or undo that you make by hand can't crash, unless memory runs out. That doesn't cover
+  drawing it, the opponent's search, or anything that asks the coach, including `p`.
 
 **You and the opponent**
 - Putting a piece down, or swinging the door, plays just that move if it's your turn and the move is
@@ -103,8 +107,9 @@ out where you missed a win, slipped or had no safe move, and where they could wi
   opponent's level stay the same throughout a game.
 - Asked to move, the opponent makes one legal move if it's its turn, and otherwise none. Its search
   can't go on forever.
-- On your turn, the prompt warns you whenever the other side could win in one move, were you to leave
-  the board and the door alone, even if a command has just been refused.
+- On your turn, the prompt warns you whenever the other side's next move could win at once, were you to
+  leave the board and the door alone. It does so even if a command has just been refused. It doesn't
+  warn of a move that would leave you nothing but a losing slam, though the coach calls that a win in 1.
 - Unless a command has just been refused, the prompt gives no false warning on your turn, says truly
   whether a finished game was won, lost or drawn, and gives no such verdict on an unfinished one. An
   answer to a refused command never outlasts a move or an undo.
@@ -114,20 +119,18 @@ out where you missed a win, slipped or had no safe move, and where they could wi
   repetitions so far. It gives the least number of turns, and a move that wins in that many.
 - Failing that, it gives a safe move if there is one, and otherwise one that no other move outlasts.
   The move that it advises is always allowed, and is safe whenever any move is.
-- Each turn gets the first remark that applies, or none if none does, with the right number of turns
-  and a move that does win or is safe.
+- In a look-back, a turn of yours gets the first of these remarks that applies, if any: a missed win, a
+  slip, or no safe move. A win counts as missed only if your move forces none within 3 turns, counting
+  itself. A turn of theirs gets a remark exactly when they can win in 3. Any number of turns in a remark
+  is right, and any move that it names does win or is safe.
 - A hint is always the advice for the game as it stands, which depends on nothing else, and stays until
-  the game changes. Asking leaves the game and the opponent's luck alone.
+  the game changes. Asking changes neither the game nor the luck that varies the opponent's replies.
 - On your turn, playing the coach's move plays just the move that a hint would give. The game, the
   cursor and the opponent's luck end up as if you'd made it by hand. At any other time, it changes
   nothing.
 - A look-back's remark is about the turn that it's on, in the game as it stood then. Looking for an
   earlier remark stops at the nearest one on a turn of yours, and stays put only if there's none.
-- Going back to an earlier turn keeps exactly the turns before it, and that game is unfinished.
-
-The proofs stop at the commands, the coach's findings and the prompt's text, so they don't cover the
-keys, the screen or the coach's words. Apart from the line on crashing, they say nothing about a call
-that crashes.
+- Playing on from an earlier turn keeps exactly the turns before it, and the game is then unfinished.
 
 ## What's only tested
 - The pieces' heights, where they start and who goes first.
