@@ -1,6 +1,7 @@
 // These tests run the real main on a fake terminal. Time is simulated, so waiting takes no time.
 import sockets { FakeSignals }
 import system { FakeEnv, FakeLog, FakeStdin, FakeStdout }
+import tasks
 import unix { FakeTerminal }
 import extra/tui
 import ./board { Board }
@@ -40,15 +41,35 @@ test "it says so if there's no terminal" {
   expect main() == 1 and Log.lines.any(line => line.contains("can't use the terminal"))
 }
 
+// A time in which the terminal takes no output.
+data Stall { from: Duration, until: Duration }
+
+data StallingOutput { start: MonotonicTime, stalls: List<Stall> }
+
+StallingOutput is Stdout {
+  forward write, flush
+
+  fn write_unbuffered(self, data: [u8], more_ms: Int) -> Stdout.write_unbuffered {
+    for stall in @stalls {
+      now = Clock.monotonic() - @start
+      if stall.from <= now < stall.until { _ = tasks.sleep(stall.until - now) }
+    }
+
+    Stdout.write_unbuffered(data, more_ms)
+  }
+}
+
 // Types each text at its time and then Ctrl-C, and returns what the terminal showed last. The
 // opponent has the same luck whenever it has the same seed.
-fn screen_after(typed: [(Duration, Str)], seed: u64 = 1) -> Text {
+fn screen_after(typed: [(Duration, Str)], seed: u64 = 1, stalls: [Stall] = []) -> Text {
   Stdout.out.clear()
   for (time, text) in typed { Stdin.after(time, text) }
   (last_time, _) = typed.last() else panic("something is typed")
   Stdin.after(last_time + 100ms, "\x03")
   var state = Pages.new(seed)
-  expect run_on_screen(edit state) == :interrupted
+  with Stdout = StallingOutput { start: Clock.monotonic(), stalls } {
+    expect run_on_screen(edit state) == :interrupted
+  }
 
   var screen = tui.Pane.new(80, 24, 0)
   (while_running, _) = Stdout.out.cut_bytes("\x1b[?1049l")
@@ -168,4 +189,39 @@ test "no move is played from behind more input than one read returns" {
   junk = each("x", "\x1b[<64;5;5M").repeat(5000)  // The second is the mouse's wheel.
   expect screen_after([(1s, "a\r"), (in_search, "{junk}dj"), (3s, "")])
     == screen_after([(1s, "a\r"), (3s, "j")])
+}
+
+// The output stops 0.1 s after a move that's typed at 1s, and goes again 2.5 s later.
+const long_stall = Stall { from: 1.1s, until: 3.6s }
+const in_stall = 3.1s
+const after_stall = long_stall.until + 20ms
+
+fn screen_after_stall(typed: [(Duration, Str)]) -> Text {
+  screen_after(typed, stalls: [long_stall])
+}
+
+// These keys start a game as the condiments at each level, and move B2 to C2.
+fn each_opening() -> Text { "{each("", "o", "oo")}\r\rh\r" }
+
+test "d or p typed while the reply is held up plays nothing, and a fresh p does at once" {
+  run_as_written()
+  (start, key) = (each_opening(), each("d", "p"))
+  expect screen_after_stall([(1s, start), (in_stall, key), (6s, "rk")]).contains("Turn 1 of 2")
+  expect screen_after_stall([(1s, start), (in_stall, key), (after_stall, "prk")])
+    .contains("Turn 1 of 3")
+}
+
+test "a whole move typed while the reply is held up only moves the cursor" {
+  run_as_written()
+  start = each_opening()
+  screen = screen_after_stall([(1s, start), (in_stall, "\rl\r"), (6s, "")])
+  expect screen.contains("Your turn.") and screen.contains("B2: Empty") and not screen.contains("▲")
+  expect screen == screen_after([(1s, start), (6s, "l")])
+}
+
+test "an undo while the reply is held up goes back to the start, and no reply follows" {
+  run_as_written()
+  screen = screen_after_stall([(1s, each_opening()), (in_stall, "u"), (9s, "")])
+  expect flat_board(screen.cut('\n').1 else panic("it has a title")) == Board.start()
+  expect screen.contains("Your turn.") and not screen.contains("They ")
 }
