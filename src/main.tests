@@ -59,10 +59,9 @@ StallingOutput is Stdout {
   }
 }
 
-// Types each text at its time and then Ctrl-C, and returns what the terminal showed last. The
-// opponent has the same luck whenever it has the same seed.
-fn screen_after(typed: [(Duration, Str)], seed: u64 = 1, stalls: [Stall] = []) -> Text {
-  Stdout.out.clear()
+// Types each text at its time and then Ctrl-C. The opponent has the same luck whenever it has the
+// same seed.
+fn pages_after(typed: [(Duration, Str)], seed: u64, stalls: [Stall]) -> Pages {
   for (time, text) in typed { Stdin.after(time, text) }
   (last_time, _) = typed.last() else panic("something is typed")
   Stdin.after(last_time + 100ms, "\x03")
@@ -71,6 +70,13 @@ fn screen_after(typed: [(Duration, Str)], seed: u64 = 1, stalls: [Stall] = []) -
     expect run_on_screen(edit state) == :interrupted
   }
 
+  state
+}
+
+// What the terminal showed last.
+fn screen_after(typed: [(Duration, Str)], seed: u64 = 1, stalls: [Stall] = []) -> Text {
+  Stdout.out.clear()
+  _ = pages_after(typed, seed, stalls)
   var screen = tui.Pane.new(80, 24, 0)
   (while_running, _) = Stdout.out.cut_bytes("\x1b[?1049l")
   _ = screen.push(while_running)
@@ -224,4 +230,55 @@ test "an undo while the reply is held up goes back to the start, and no reply fo
   screen = screen_after_stall([(1s, each_opening()), (in_stall, "u"), (9s, "")])
   expect flat_board(screen.cut('\n').1 else panic("it has a title")) == Board.start()
   expect screen.contains("Your turn.") and not screen.contains("They ")
+}
+
+test "keys typed while the reply is held up make no move, and otherwise do what they would after it" (
+  numbers: List<KeyNumber>,
+  seed: u64,
+) {
+  run_as_written()
+  set_time_limit(120s)
+  start = each("\r\rh\r", "a\r")
+  typed = numbers.map(number => keys[number])
+
+  // The frame that's stuck is either the reply's, or one from before it.
+  early = each("", "j")
+  expect screen_after([(1s, start), (1.2s, early), (in_stall, typed.join("")), (9s, "")], seed, [
+    long_stall,
+  ]) == screen_after([(1s, start), (1.2s, early), (in_stall, without_moves(typed)), (9s, "")], seed)
+}
+
+// The ways in which the terminal can be left without the reply. Each has keys and the time that
+// they're typed, and how long the output goes for between two stalls.
+table Holdup    | typed: Str | time: Duration | gap: Duration {
+  reply_stuck   | ""         | 1.2s           | 0s
+  earlier_frame | "j"        | 1.2s           | 1ms
+  second_game   | "no\r"     | in_search      | 1ms
+  rules         | "?"        | in_search      | 100ms
+  menu          | "n"        | in_search      | 100ms
+  look_back     | "rk"       | in_search      | 100ms
+  too_small     | "j"        | 1.2s           | 100ms
+}
+
+test "whatever keeps the reply from the terminal, no keys play a move until it has been taken" (
+  before: List<KeyNumber>,
+  later: List<KeyNumber>,
+  seed: u64,
+) {
+  run_as_written()
+  set_time_limit(120s)
+  holdup = each(Holdup.all)
+  if holdup is :too_small {
+    Terminal.after(2.2s, 78, 24)
+    Terminal.after(2.8s, 80, 24)
+  }
+
+  // The opponent opens, and all the keys from 3s on are typed during the second stall.
+  stalls = [Stall { from: 1.1s, until: 2.5s }, Stall { from: 2.5s + holdup.gap, until: 6s }]
+  to_board_and_move = "\x1b{each("d", "p", "\t\r\t\r")}"
+  first = before.map(number => keys[number]).join("") + to_board_and_move
+  second = later.map(number => keys[number]).join("")
+  typed = [(1s, "a\r"), (holdup.time, holdup.typed), (3s, first[..]), (4s, second[..]), (7s, "")]
+  state = pages_after(typed, seed, stalls).current else panic("a game was started")
+  expect state.game.turns.all(turn => turn.before.turn != state.player)
 }

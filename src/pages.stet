@@ -13,7 +13,7 @@ pub type Pages {
   choices: Choices = Choices {},
 
   // The game is kept while the menu is open, so that a stray n doesn't lose it.
-  current: App? = none,
+  pub readonly current: App? = none,
 
   // While this is open, it's shown in place of the game, which waits.
   review: LookBack? = none,
