@@ -14,7 +14,7 @@ None.
 7. A game ends only in the ways that README.md lists, and the side to move in an unfinished game
    always has a move.
 8. An undo gives back exactly the earlier game, so what was taken back doesn't count as a repeat.
-9. No move of mine is played from keys that I typed during the opponent's turn.
+9. No move of mine is played from keys typed before the terminal had taken the opponent's reply.
 10. Whenever the board is waiting for my move and they threaten to win, the screen says so.
 11. The coach is never wrong: its wins can be forced, its safe moves are safe, and it overlooks neither.
     It goes by all the rules, including the door's rest and the repetitions up to that position.
@@ -47,12 +47,15 @@ None.
 - The opponent takes a draw by repetition when it's behind, and avoids one when it's ahead. It sees
   such a draw as far ahead as it sees anything else, whichever side's move would make it.
 - Enter, Space, `d` and `p`, typed on the board during the opponent's turn, are dropped. So are Enter
-  and Space in a look-back, if they were typed during its search. Once its reply is on the screen they
-  count at once, and a slam is on the screen from its first frame.
-- Other keys wait while the opponent searches, which takes Fiery up to about a second, and then do
-  their jobs in order. So do Enter and Space in the menu. A waiting `u` or `n` doesn't make a move that
-  was typed behind it count. A waiting `c` gives advice on the position after the reply. A `p`
-  doesn't wait as `c` does, since that would break rule 9.
+  and Space in a look-back, if they were typed during its search or while its reply was held up. Once
+  the terminal has taken the reply they count at once. For a slam, that's from its first frame, even
+  for `p`.
+- If another page reaches the terminal in place of the reply, those keys are dropped on the board until
+  the terminal has taken the board too.
+- Other keys wait while the opponent searches, which takes Fiery up to about a second, or while the
+  output is held up, and then do their jobs in order. So do Enter and Space in the menu. A waiting `u`
+  or `n` doesn't make a move that was typed behind it count. A waiting `c` gives advice on the position
+  after the reply. A `p` doesn't wait as `c` does, since that would break rule 9.
 - Every key waits while the coach thinks, and then does its job. A hint or a step takes about a second
   at most, and Tab about five in a game of 100 turns. A key that waits behind `p` finds that it's the
   opponent's turn, so a quick `pp` plays one move. The time that `p` takes to think comes out of the

@@ -48,8 +48,10 @@ in front of it, and shove that onto the dish with a piece of height 2.
 | `r` | Look back over the game |
 | `n`, `?`, `q` | New game, rules, quit |
 
-On the board, Enter, Space, `d` and `p` do nothing during the opponent's turn, until its reply is
-shown.
+On the board, Enter, Space, `d` and `p` do nothing during the opponent's turn, until the terminal has
+taken its whole reply, or the first frame of its slam. That holds however long the output is held up.
+But a slow link may show the reply later than it takes it, and the game can't tell. A key that arrives
+in between does count, and `u` takes its move back.
 
 ## The coach
 A side *can win in N* if it can force a win within N of its own turns, whatever the other does. The
@@ -147,8 +149,8 @@ line on crashing rules out a crash. A *slam* is shutting the door.
   same replies as by hand, in two games.
 - That the coach is quick enough in a game of 100 turns. By hand, a hint, a step or Tab took at most
   0.2 s in 40 such games, and so did `p` at 112 points in a game of 1,000 turns.
-- That keys typed during the opponent's search make no move, and that no other key is lost. Generated
-  keys are compared with the same keys typed after the reply.
+- That keys typed during the opponent's search, or while its reply is held up, make no move, and that
+  no other key is lost. Generated keys are compared with the same keys typed after the reply.
 - The picture, the marks for who would be shoved, and the slam's animation. Tests read generated
   boards back from the picture.
 - The colors, with 16 and with 256, in xterm's default palette. Every piece, height, dot and shove mark

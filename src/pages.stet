@@ -5,6 +5,7 @@ import ./app { App }
 import ./look_back { LookBack }
 import ./menu { Choices }
 import ./picture
+import ./type_ahead { TypeAhead }
 import ./view
 
 const rules: Str = embed "rules.txt"
@@ -25,6 +26,7 @@ pub type Pages {
 pub fn Pages.new(seed: u64) -> Pages { Pages { rng: random.new(seed) } }
 
 pub fn show(edit pages: Pages) {
+  TypeAhead.set_shows_board(false)  // until `view.show` says otherwise
   ui.with_size((columns, rows) => {
     if columns < picture.width or rows < view.height {
       ui.text("Make the terminal at least {picture.width} by {view.height}, or press q to quit.")

@@ -2,7 +2,7 @@ import ./board { Army }
 import ./game { Game }
 import ./games { continued, lost_siege, stalled_siege }
 import ./screens { flat_board }
-import ./type_ahead { Backlog, TypeAhead }
+import ./type_ahead { Backlog }
 
 with TypeAhead = Backlog.new()
 
@@ -12,7 +12,7 @@ type Player { pages: Pages = Pages.new(1), session: ui.Session = ui.Session.new(
 fn Player.press(edit self, keys: Str) -> Text {
   @session.send_keys(keys, uses_alt: false)
   frame = @session.render((edit provider) => with ui.View = edit provider { show(edit @pages) })
-  TypeAhead.thaw([])  // The frame has been drawn, and no keys were waiting.
+  if TypeAhead.awaited_frame() is some(drawn) { TypeAhead.note_taken(drawn) }
   frame.text()
 }
 

@@ -19,6 +19,8 @@ const frame_time = 45ms
 // This runs again after every key or timer, so change the state only inside a handler, such as
 // `if ui.is_pressed(…)` or `if ui.every(…)`.
 pub fn show(edit state: App) {
+  TypeAhead.set_shows_board(true)
+
   // This comes first, so that a key that's dropped doesn't cut the reply's slam short.
   drop_stale_keys()
 
@@ -38,8 +40,8 @@ pub fn show(edit state: App) {
   handle_keys(edit state)
 }
 
-// A key that could change the game is dropped if it was typed before the opponent's reply was
-// drawn.
+// A key that could change the game is dropped if it was typed before the terminal had taken the
+// opponent's reply.
 fn drop_stale_keys() {
   if TypeAhead.is_stale() {
     ui.intercept_keys(event => event is :key(:enter | :char(' ' | 'd' | 'p'), _))
@@ -59,7 +61,7 @@ fn show_position(edit state: App) {
   ui.canvas(height: :fixed(picture.height), (edit frame) => picture.draw(edit frame, scene(state)))
   ui.column(padding: (1, 0), () => status_lines(state))
   if state.is_opponents_turn() and ui.every("reply", pause_before_reply) {
-    TypeAhead.freeze()
+    TypeAhead.count_reply()
     state.let_opponent_move()
   }
 }

@@ -26,7 +26,7 @@ type Table {
 fn Table.press(edit self, keys: Str) -> Text {
   @session.send_keys(keys, uses_alt: false)
   frame = @session.render((edit provider) => with ui.View = edit provider { show(edit @state) })
-  TypeAhead.thaw([])  // The frame has been drawn, and no keys were waiting.
+  if TypeAhead.awaited_frame() is some(drawn) { TypeAhead.note_taken(drawn) }
   frame.text()
 }
 
