@@ -23,6 +23,8 @@ None.
 13. The only move that `p` ever plays is the one that `c` would name.
 14. A game played with `p` goes just as if I'd made the same moves by hand, including the opponent's
     replies.
+15. A question that I turn down leaves everything as it was, including the opponent's replies.
+16. A hint says that its move draws the game exactly when it does.
 
 ## Other rules that a player would notice
 - Backward is away from the hinge, along the shelf, whoever owns the piece. Friends shove each
@@ -39,9 +41,17 @@ None.
 - A repeated position has the same pieces, side to move and door, and the door is equally free to move.
 - Undo also takes back the opponent's reply, and works after the game has ended.
 - The menu keeps the current game until another starts. Nothing is saved on quitting.
+- `q` asks first, on every page, if the current game has a move of mine, finished or not. A move that
+  was taken back doesn't count. Ctrl-C never asks, and nor does `q` on a terminal that's too small.
+- Playing on from an earlier turn asks first, and counts both sides' turns. From "Now" it doesn't ask.
+- A question takes the place of the page's bottom line, and the opponent waits. `y` goes ahead, and
+  does nothing without a question. Ctrl-C quits, and any other key only removes the question.
+- A key that's dropped leaves a question up. But Enter, Space, `d` or `p`, typed at a question that
+  the opponent is waiting for, removes it like any other key.
+- A terminal that's too small hides a question, which can't be answered until it's shown again.
 - The warning of a threat looks only one turn ahead. It counts a slam even just after the door has
   been opened, since the door will have rested by then. After their slam, it appears as soon as the
-  animation ends or is cut short.
+  animation ends or is cut short. It doesn't count a move that would leave me only a losing slam.
 - A refusal lasts until the next command. While there's a warning, it takes the place of the line about
   the square under the cursor, and otherwise that of the prompt.
 - The opponent takes a draw by repetition when it's behind, and avoids one when it's ahead. It sees
@@ -65,7 +75,8 @@ None.
 - The same game so far always gets the same advice, at every level. Following it usually beats Mild.
 - A hint takes the place of the line about the last move. An undo with nothing to take back leaves it.
   Asking for one is a command, so it ends an earlier refusal.
-- Every hint ends with "Press p to play it." No remark in a look-back does.
+- Every hint ends with "Press p to play it." If its move draws at once, by repetition or by taking
+  both dishes, "It draws the game." comes before that. A remark in a look-back has neither.
 - The coach calls a swing "shut the door" or "open the door" after a colon, and otherwise "shutting
   the door" or "opening the door".
 - `p` puts back any held piece, and leaves the cursor on the square that the piece went to, or where
@@ -77,6 +88,8 @@ None.
   from "Now". The rules and the menu lead back to the look-back that they were opened from.
 - Any key that isn't dropped cuts a slam's animation short, and still does its usual job.
 - Keys do the same however quickly they're typed, so Alt and a letter count as Esc and that letter.
+- Each square that's lit for the last move has a mark that no other square has, with or without color,
+  on the board and in a look-back. It hides no piece, dot, shove mark or cursor.
 - Every piece, its printed height, every dot and every shove mark has a WCAG contrast ratio of at least
   3 to 1 against what's behind it, with 16 colors or 256, in xterm's default palette. The two armies
   never share a color on one board, and a lit square's color differs from an unlit one's.
