@@ -53,6 +53,9 @@ taken its whole reply, or the first frame of its slam. That holds however long t
 But a slow link may show the reply later than it takes it, and the game can't tell. A key that arrives
 in between does count, and `u` takes its move back.
 
+Nothing is saved, so `q` asks first if the game has a move of yours. Press `y` to go ahead, or any
+other key to stay. The opponent waits for your answer. Ctrl-C quits without asking.
+
 ## The coach
 A side *can win in N* if it can force a win within N of its own turns, whatever the other does. The
 coach looks as far as 3, and goes by all the rules, so a draw by repetition is a way out. A move is

@@ -78,6 +78,9 @@ pub fn App.is_opponents_turn(self) -> Bool {
   @game.outcome() is none and @game.position.turn != @player
 }
 
+// Whether the game has a move of the player's.
+pub fn App.has_moved(self) -> Bool { @game.turns.any(turn => turn.before.turn == @player) }
+
 // The cursor moves as the board is drawn, so it passes over the hinge, and stops at the edges.
 pub fn App.move_cursor(edit self, down: Int, right: Int) {
   claim identical(@game, old @game)

@@ -23,9 +23,18 @@ test "q quits, and the terminal is put back" {
   expect Stdout.out.contains("BUTTER")
 }
 
-test "Ctrl-C isn't a success" {
+test "after a move, it takes q and then y to quit" {
   run_as_written()
-  Stdin.after(1s, "\x03")
+  Stdin.after(1s, "\r\rh\rqqq")
+  Stdin.after(2s, "y")
+  expect main() == 0 and Terminal.mode is :normal
+  expect Stdin.scheduled.is_empty()
+}
+
+test "Ctrl-C isn't a success, and never asks" {
+  run_as_written()
+  Stdin.after(1s, each("", "\r\rh\r", "\r\rh\rq"))
+  Stdin.after(2s, "\x03")
   expect main() == 130
 }
 
@@ -223,6 +232,13 @@ test "a whole move typed while the reply is held up only moves the cursor" {
   screen = screen_after_stall([(1s, start), (in_stall, "\rl\r"), (6s, "")])
   expect screen.contains("Your turn.") and screen.contains("B2: Empty") and not screen.contains("▲")
   expect screen == screen_after([(1s, start), (6s, "l")])
+}
+
+test "a key that's dropped doesn't answer a question, and any other does" {
+  run_as_written()
+  (typed, is_asking) = each(("qd", true), ("qp\r ", true), ("qdx", false), ("qdq", false))
+  screen = screen_after_stall([(1s, opening), (each(in_search, in_stall), typed), (6s, "")])
+  expect screen.contains("Your turn.") and screen.contains("Quit and lose this game?") == is_asking
 }
 
 test "an undo while the reply is held up goes back to the start, and no reply follows" {

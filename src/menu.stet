@@ -5,6 +5,7 @@ import ./board { Army, Rank }
 import ./commentary
 import ./opponent { Level }
 import ./picture
+import ./question { Question }
 
 pub data Choices { army: Army = :condiments, level: Level = :mild }
 
@@ -19,7 +20,7 @@ table boast(level: Level) -> Str {
   :fiery => "It looks as far ahead as it can in about a second."
 }
 
-pub fn show(edit choices: Choices, can_resume: Bool) {
+pub fn show(edit choices: Choices, can_resume: Bool, asked: Question?) {
   ui.column(gap: 1, padding: (2, 1), () => {
     ui.label(
       "T H E   F R I D G E   D O O R   S I E G E",
@@ -40,8 +41,9 @@ pub fn show(edit choices: Choices, can_resume: Bool) {
       Int(choices.level),
       boast(choices.level),
     )
-    ui.label(
-      "Enter start   ? rules   {if can_resume { "Esc back to your game   " } else { "" }}q quit"
+    question.bottom_line(
+      asked,
+      "Enter start   ? rules   {if can_resume { "Esc back to your game   " } else { "" }}q quit",
     )
   })
 

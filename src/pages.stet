@@ -5,6 +5,7 @@ import ./app { App }
 import ./look_back { LookBack }
 import ./menu { Choices }
 import ./picture
+import ./question { Question }
 import ./type_ahead { TypeAhead }
 import ./view
 
@@ -20,6 +21,9 @@ pub type Pages {
   review: LookBack? = none,
   shows_menu: Bool = true,
   shows_rules: Bool = false,
+
+  // While this is asked, the page that it's on stays as it is, and the opponent waits.
+  asked: Question? = none,
   rng: Rng,
 }
 
@@ -30,6 +34,7 @@ pub fn show(edit pages: Pages) {
   ui.with_size((columns, rows) => {
     if columns < picture.width or rows < view.height {
       ui.text("Make the terminal at least {picture.width} by {view.height}, or press q to quit.")
+      if ui.is_pressed(:char('q')) { ui.quit() }
       return
     }
 
@@ -39,34 +44,45 @@ pub fn show(edit pages: Pages) {
       ui.spacer()
     })
   })
-
-  if ui.is_pressed(:char('q')) { ui.quit() }
 }
 
 fn show_page(edit pages: Pages) {
   if pages.shows_rules {
-    ui.text(rules.trim_end())
+    ui.column(gap: 1, () => {
+      ui.text(rules.trim_end())
+      question.bottom_line(pages.asked, "Press ? or Esc to go back.")
+    })
+
     if ui.is_pressed(:escape) { pages.shows_rules = false }
   } else if not pages.shows_menu and edit pages.current is some(state) {
-    show_game(edit state, edit pages.review)
+    show_game(edit state, edit pages.review, pages.asked)
     if ui.is_pressed(:char('n')) { pages.shows_menu = true }
   } else {
-    menu.show(edit pages.choices, can_resume: pages.current is not none)
+    menu.show(edit pages.choices, can_resume: pages.current is not none, pages.asked)
     if ui.is_pressed(:enter) or ui.is_pressed(:char(' ')) { pages.start_game() }
     if pages.current is not none and ui.is_pressed(:escape) { pages.shows_menu = false }
   }
 
   if ui.is_pressed(:char('?')) { pages.shows_rules = not pages.shows_rules }
+  if ui.is_pressed(:char('q')) {
+    if pages.current is some(state) and state.has_moved() { pages.asked = :quit } else { ui.quit() }
+  }
+
+  // This comes after the page, so that a key that's dropped there isn't an answer.
+  if pages.asked is not none and question.answer() is some(is_yes) {
+    pages.asked = none
+    if is_yes { ui.quit() }
+  }
 }
 
-fn show_game(edit state: App, edit review: LookBack?) {
+fn show_game(edit state: App, edit review: LookBack?, asked: Question?) {
   if edit review is some(opened) {
-    view.show_look_back(edit opened)
+    view.show_look_back(edit opened, asked)
     plays_on = ui.is_pressed(:enter) or ui.is_pressed(:char(' '))
     if plays_on { state.take_back_to(opened.played) }
     if plays_on or ui.is_pressed(:escape) or ui.is_pressed(:char('r')) { review = none }
   } else {
-    view.show(edit state)
+    view.show(edit state, asked)
     if ui.is_pressed(:char('r')) { review = LookBack.new(state.game, state.player) }
   }
 }

@@ -1,4 +1,5 @@
 import ./board { Army }
+import ./diagrams { square }
 import ./game { Game }
 import ./games { continued, lost_siege, stalled_siege }
 import ./screens { flat_board }
@@ -237,6 +238,78 @@ test "the rules, the menu and q work from a look-back, and a new game closes it"
   expect player.press("n").contains("Esc back to your game") and player.press("\x1b") == earlier
   expect player.press("n\r").contains("Your turn.") and player.game() == Game.new()
   _ = player.press("rq")
+  expect player.session.has_quit()
+}
+
+const quit_question = "Quit and lose this game? Press y to quit, or any other key to stay."
+
+// The screen with this in place of its last line, and without any indentation.
+fn with_bottom_line(screen: Str, line: Str) -> List<Text> {
+  var lines = unindented(screen)
+  lines[lines.size - 1] = line
+  lines
+}
+
+fn unindented(screen: Str) -> List<Text> {
+  screen.trim_end().lines().map(line => Text(line.trim()))
+}
+
+test "q quits at once if the game has no move of the player's" {
+  var player = Player {}
+  _ = player.press(each("", "?", "\r", "\r\rh", "a\r", "\rdu", "\rdn\r", "\rr"))
+  _ = player.wait(1s)
+  _ = player.press("q")
+  expect player.session.has_quit()
+}
+
+test "q asks on the bottom line of every page, finished or not, and y quits" {
+  var player = player_in(lost_siege(each(1, 8, 12)))
+  page = player.press(each("", "r", "rh", "n", "?", "n?"))
+  expect unindented(player.press("q")) == with_bottom_line(page, quit_question)
+  expect not player.session.has_quit()
+  _ = player.press("y")
+  expect player.session.has_quit()
+}
+
+test "any key but y only removes the question, and a threat is shown beside it" {
+  var player = player_in(lost_siege(8))
+  before = player.press("jj\r")
+  expect player.pages.current?.held == square("B4")
+  expect status(player.press("q"))[0] == "Careful! They threaten to win on their next turn."
+  key = each("d", "q", "\r", " ", "\x1b", "n", "?", "u", "p", "Y", "\x19", "\x1a", up)
+  expect player.press(key) == before and player.game() == lost_siege(8)
+  expect player.press("y") == before and not player.session.has_quit()
+}
+
+test "y does nothing without a question" {
+  var player = player_in(lost_siege(8))
+  page = player.press(each("", "rh", "n", "?"))
+  expect player.press("y") == page and not player.session.has_quit()
+}
+
+test "q cuts a slam short, and asks" {
+  var player = player_in(Game.new())
+  expect player.press("dq").contains(each("You slammed the door.", quit_question))
+}
+
+test "the opponent waits for the answer, and then replies as it would have" {
+  var asked = player_in(Game.new()), plain = player_in(Game.new())
+  _ = asked.press("\rh\rq")
+  for _ in 0..5 { expect asked.wait(1s).contains(quit_question) }
+  expect asked.game().turns.size == 1
+  expect asked.press(each("\x1b", "\r", "d")) == plain.press("\rh\r")
+  expect asked.wait(1s) == plain.wait(1s) and asked.game().turns.size == 2
+}
+
+test "a terminal that's too small hides the question, and there q doesn't ask" {
+  var player = player_in(lost_siege(8))
+  before = player.press(each("", "q"))
+  player.session.resize((78, 24))
+  _ = player.press("yx")
+  player.session.resize((79, 24))
+  expect player.press("") == before and not player.session.has_quit()
+  player.session.resize((78, 24))
+  _ = player.press("q")
   expect player.session.has_quit()
 }
 

@@ -20,5 +20,3 @@ slam takes both dishes, it's a draw.
   arrows or hjkl  cursor    Enter or Space  pick up, put down    Esc  put back
   Tab  next piece or dot    f  jump to the facing square         d  swing door
   u  undo   c  hint   p  play the hint   r  look back   n  new game   q  quit
-
-Press ? or Esc to go back.

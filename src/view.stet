@@ -7,6 +7,7 @@ import ./game { Game }
 import ./look_back { LookBack }
 import ./picture { Scene }
 import ./position { Position }
+import ./question { Question }
 import ./type_ahead { TypeAhead }
 
 // The title, the board and the status lines.
@@ -18,7 +19,7 @@ const frame_time = 45ms
 
 // This runs again after every key or timer, so change the state only inside a handler, such as
 // `if ui.is_pressed(…)` or `if ui.every(…)`.
-pub fn show(edit state: App) {
+pub fn show(edit state: App, asked: Question? = none) {
   TypeAhead.set_shows_board(true)
 
   // This comes first, so that a key that's dropped doesn't cut the reply's slam short.
@@ -34,7 +35,7 @@ pub fn show(edit state: App) {
       false
     })
   } else {
-    show_position(edit state)
+    show_position(edit state, asked)
   }
 
   handle_keys(edit state)
@@ -56,11 +57,11 @@ fn show_slam(before: Position, frame_number: Int) {
   )
 }
 
-fn show_position(edit state: App) {
+fn show_position(edit state: App, asked: Question?) {
   title_bar(commentary.score(state))
   ui.canvas(height: :fixed(picture.height), (edit frame) => picture.draw(edit frame, scene(state)))
-  ui.column(padding: (1, 0), () => status_lines(state))
-  if state.is_opponents_turn() and ui.every("reply", pause_before_reply) {
+  ui.column(padding: (1, 0), () => status_lines(state, asked))
+  if state.is_opponents_turn() and asked is none and ui.every("reply", pause_before_reply) {
     TypeAhead.count_reply()
     state.let_opponent_move()
   }
@@ -83,7 +84,7 @@ table tone_style(tone: Tone) -> Style {
 
 const coach_style = Style { bold: true }
 
-fn status_lines(state: App) {
+fn status_lines(state: App, asked: Question?) {
   prompt = commentary.prompt(state)
   ui.label(prompt.text, style: tone_style(prompt.tone))
   if state.hint is some(advice) {
@@ -108,7 +109,8 @@ fn status_lines(state: App) {
     ui.label(if is_over { " " } else { commentary.under_cursor(state) })
   }
 
-  ui.label(
+  question.bottom_line(
+    asked,
     "arrows Enter Tab  d door  u undo  c hint  r look back  n new  ? rules  q quit",
     style: Style { dim: true },
   )
@@ -151,7 +153,7 @@ fn handle_keys(edit state: App) {
   if ui.is_pressed(:char('p')) { state.follow_coach() }
 }
 
-pub fn show_look_back(edit review: LookBack) {
+pub fn show_look_back(edit review: LookBack, asked: Question?) {
   drop_stale_keys()
   shown = review.shown()
   title_bar("Looking back")
@@ -159,7 +161,7 @@ pub fn show_look_back(edit review: LookBack) {
     height: :fixed(picture.height),
     (edit frame) => picture.draw(edit frame, bare_scene(shown)),
   )
-  ui.column(padding: (1, 0), () => look_back_lines(review, shown))
+  ui.column(padding: (1, 0), () => look_back_lines(review, shown, asked))
 
   if is_either_pressed(:left, 'h') { review.step_back() }
   if is_either_pressed(:right, 'l') { review.step_forward() }
@@ -168,7 +170,7 @@ pub fn show_look_back(edit review: LookBack) {
   if ui.is_pressed(:tab) { review.go_to_earlier_remark() }
 }
 
-fn look_back_lines(review: LookBack, shown: Game) {
+fn look_back_lines(review: LookBack, shown: Game, asked: Question?) {
   ui.label(commentary.heading(review), style: tone_style(:calm))
   comment = commentary.comment(review)
   ui.label(comment.text, style: tone_style(comment.tone))
@@ -177,7 +179,8 @@ fn look_back_lines(review: LookBack, shown: Game) {
     if review.found_nothing { "Nothing earlier to point out." } else { " " },
     style: tone_style(:warning),
   )
-  ui.label(
+  question.bottom_line(
+    asked,
     "Left/Right step  Up start  Down now  Tab find remark  Enter play on  Esc back",
     style: Style { dim: true },
   )

@@ -64,7 +64,10 @@ fn main() {
   terminal.add("naoo\r".bytes)
   wait_for(terminal, edit screen, "Condiments (Fiery)")
   check_typing_in_search(terminal, edit screen)
-  terminal.add("q".bytes)
+  wait_for(terminal, edit screen, "They ")
+  terminal.add("pq".bytes)
+  wait_for(terminal, edit screen, "Quit and lose this game?")
+  terminal.add("y".bytes)
 
   // Read to the end, since it can't end while the terminal's buffer is full.
   while tasks.limit_waits(10s, () => terminal.next()) is not none {}
