@@ -80,6 +80,8 @@ out where you missed a win, slipped or had no safe move, and where they could wi
 | Esc or `r` | Return to the game as you left it |
 | `n`, `?`, `q` | New game, rules, quit |
 
+Turns that are taken back can't be restored, so playing on from an earlier turn asks first, as `q` does.
+
 ## What's proved
 The proofs cover what each command does, what the coach finds, and the text of the *prompt*, which is
 the first line under the board. They don't cover the keys, the screen or the coach's words. Only the

@@ -102,7 +102,7 @@ test "Esc and a key that arrives with it both count" {
 // Every key that does something, apart from q, after which there's no screen to compare.
 const keys: List<Text> = [
   "\x1b", "\r", " ", "\t", "\x1b[A", "\x1b[B", "\x1b[C", "\x1b[D", "h", "j", "k", "l", "f", "d",
-  "u", "n", "?", "a", "o", "c", "r", "p",
+  "u", "n", "?", "a", "o", "c", "r", "p", "y",
 ]
 
 test "two keys do the same whether they arrive together or apart" {
@@ -158,8 +158,8 @@ test "an undo or a new game during the search leaves no reply, and no move after
 test "a look-back that's opened during the search doesn't play on until a fresh key says so" {
   run_as_written()
   key = each("\r", " ")
-  expect screen_after([(1s, opening), (in_search, "rk{key}"), (3s, "")]).contains("Turn 1 of 2")
-  screen = screen_after([(1s, opening), (in_search, "rk{key}"), (after_reply, key), (3s, "")])
+  expect screen_after([(1s, opening), (in_search, "rk{key}y"), (3s, "")]).contains("Turn 1 of 2")
+  screen = screen_after([(1s, opening), (in_search, "rk{key}"), (after_reply, "{key}y"), (3s, "")])
   expect screen.contains("Your turn.") and not screen.contains("They ")
 }
 

@@ -55,7 +55,7 @@ fn show_page(edit pages: Pages) {
 
     if ui.is_pressed(:escape) { pages.shows_rules = false }
   } else if not pages.shows_menu and edit pages.current is some(state) {
-    show_game(edit state, edit pages.review, pages.asked)
+    show_game(edit state, edit pages.review, edit pages.asked)
     if ui.is_pressed(:char('n')) { pages.shows_menu = true }
   } else {
     menu.show(edit pages.choices, can_resume: pages.current is not none, pages.asked)
@@ -69,22 +69,37 @@ fn show_page(edit pages: Pages) {
   }
 
   // This comes after the page, so that a key that's dropped there isn't an answer.
-  if pages.asked is not none and question.answer() is some(is_yes) {
+  if pages.asked is some(asked) and question.answer() is some(is_yes) {
     pages.asked = none
-    if is_yes { ui.quit() }
+    if is_yes {
+      match asked {
+        :quit => ui.quit()
+        :take_back(_) => pages.play_on()
+      }
+    }
   }
 }
 
-fn show_game(edit state: App, edit review: LookBack?, asked: Question?) {
+fn show_game(edit state: App, edit review: LookBack?, edit asked: Question?) {
   if edit review is some(opened) {
     view.show_look_back(edit opened, asked)
-    plays_on = ui.is_pressed(:enter) or ui.is_pressed(:char(' '))
-    if plays_on { state.take_back_to(opened.played) }
-    if plays_on or ui.is_pressed(:escape) or ui.is_pressed(:char('r')) { review = none }
+    later_turns = opened.game.turns.size - opened.played
+    if ui.is_pressed(:enter) or ui.is_pressed(:char(' ')) {
+      if later_turns > 0 { asked = :take_back(later_turns) } else { review = none }
+    }
+
+    if ui.is_pressed(:escape) or ui.is_pressed(:char('r')) { review = none }
   } else {
     view.show(edit state, asked)
     if ui.is_pressed(:char('r')) { review = LookBack.new(state.game, state.player) }
   }
+}
+
+// Closes the look-back, and takes back the turns from the one that it showed.
+fn Pages.play_on(edit self) {
+  opened = @review.take() else panic("only a look-back asks this")
+  edit state = @current else panic("a look-back is of a game")
+  state.take_back_to(opened.played)
 }
 
 fn Pages.start_game(edit self) {

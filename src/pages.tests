@@ -108,7 +108,7 @@ test "no keys cut a line short or crash the screen" (seed: u32) {
   for _ in 0..40 {
     keys = rng.choice([
       "\t\r\t\r", "\t\r\t\r", "d", "h", "j", "k", "l", "f", "\r", "u", "?\x1b", "na\r", "\x1b",
-      "c", "p", "rh", "r\t", "rh\r",
+      "c", "p", "rh", "r\t", "rh\r", "rh\ry",
     ]) else panic("there are keys")
     _ = player.press(keys)
     expect not player.wait(500ms).replace("thinking…", "").contains("…")
@@ -315,14 +315,30 @@ test "a terminal that's too small hides the question, and there q doesn't ask" {
 
 test "Enter or Space plays on from the player's turn" {
   var player = player_in(lost_siege())
-  screen = player.press("r\t\t\t{each("\r", " ")}")
+  screen = player.press("r\t\t\t{each("\r", " ")}y")
   expect player.game() == lost_siege(6) and not screen.contains("▲")
   expect screen.contains(each("Your turn.", "The door is open, and can't be shut this turn."))
 }
 
+test "playing on from an earlier turn asks first, and counts both sides' turns" {
+  (keys, turns) = each(("k", "12 turns"), ("h", "1 turn"), ("\t\t\t\t", "6 turns"))
+  var player = player_in(lost_siege())
+  page = player.press("r{keys}")
+  expect unindented(player.press(each("\r", " ")))
+    == with_bottom_line(page, "Take back {turns}? Press y to play on, or any other key to stay.")
+  expect player.press(each("\r", "\x1b", "q", "l")) == page and player.game() == lost_siege()
+}
+
+test "after playing on, Enter returns from now with no question" {
+  var player = player_in(lost_siege())
+  board = player.press("rkllllll\ry")
+  expect board.contains("Your turn.") and player.game() == lost_siege(6)
+  expect player.press("r\r") == board
+}
+
 test "playing on from their turn gets a fresh reply" {
   var player = player_in(lost_siege())
-  expect player.press("r\t\t\tl\r").contains("thinking") and player.game() == lost_siege(7)
+  expect player.press("r\t\t\tl\ry").contains("thinking") and player.game() == lost_siege(7)
   _ = player.wait(1s)
   expect player.game().turns.size == 8 and player.game().before_turn(7) == lost_siege(7)
 }
@@ -331,12 +347,12 @@ test "playing on from earlier drops the hint and the held piece, and from now ch
   var player = player_in(lost_siege(6))
   before = player.press("c\r")
   expect before.contains(each("Try ", "▲")) and player.press("r\r") == before
-  expect not player.press("rhh\r").contains(each("Try ", "▲")) and player.game() == lost_siege(4)
+  expect not player.press("rhh\ry").contains(each("Try ", "▲")) and player.game() == lost_siege(4)
 }
 
 test "turns that are played over don't count as repeats" {
   var player = player_in(stalled_siege())
-  expect player.press("rhhhh\rc").contains("No move is safe.")
+  expect player.press("rhhhh\ryc").contains("No move is safe.")
 }
 
 test "p does nothing in a look-back, the menu or the rules, and plays a safe move on the board" {
@@ -397,4 +413,54 @@ test "asking and looking change neither the game nor the opponent's replies" (
 fn play_a_round(edit player: Player) {
   _ = player.press("hhhhhhhhhkkk\t\r\t\r")
   _ = player.wait(1s)
+}
+
+// The keys that do something without a question, apart from q and the letters for arrows.
+const all_keys: List<Text> = [
+  "\x1b",
+  "\r",
+  " ",
+  "\t",
+  up,
+  down,
+  left,
+  right,
+  "f",
+  "d",
+  "u",
+  "n",
+  "?",
+  "a",
+  "o",
+  "c",
+  "r",
+  "p",
+]
+
+type KeyNumber = Int where 0 <= it < all_keys.size
+
+// After the question is turned down with `refusal`, both players press `key`, and may wait.
+data Step { refusal: KeyNumber, key: KeyNumber, waits: Bool }
+
+test "a question that's turned down leaves everything as it was, including the replies" (
+  steps: [Step; 6],
+) {
+  set_time_limit(120s)
+  var asked = player_in(lost_siege(3)), plain = player_in(lost_siege(3))
+  start = each("", "rh")
+  expect asked.press(start) == plain.press(start)
+  for step in steps {
+    screen = plain.press("x")  // This skips a slam, or removes a question that both were asked.
+    expect asked.press("x") == screen
+    has_moved = plain.pages.current?.has_moved() == true
+    for (asking, would_ask) in [("q", has_moved), ("\r", screen.contains(" played: "))] {
+      if not would_ask { continue }
+      expect asked.press(asking).contains("or any other key to stay.")
+      _ = asked.wait(1s)
+      expect asked.press(all_keys[step.refusal]) == screen and asked.game() == plain.game()
+    }
+
+    expect asked.press(all_keys[step.key]) == plain.press(all_keys[step.key])
+    if step.waits { expect asked.wait(1s) == plain.wait(1s) }
+  }
 }

@@ -2,11 +2,13 @@
 import extra/term_ui as ui
 import extra/tui { Style }
 
-pub type Question = | quit
+pub type Question = quit | take_back(turns: Size)
 
 fn Question.text(self) -> Text {
   match self {
     :quit => "Quit and lose this game? Press y to quit, or any other key to stay."
+    :take_back(turns) =>
+      "Take back {turns.with_noun("turn")}? Press y to play on, or any other key to stay."
   }
 }
 
