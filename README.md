@@ -63,7 +63,8 @@ coach looks as far as 3, and goes by all the rules, so a draw by repetition is a
 but a losing slam is a win in 1.
 
 On your turn, `c` gives your quickest win, or else a safe move, or else the move that holds out
-longest. It moves the cursor to that piece, and the hint stays until the game changes.
+longest. It moves the cursor to that piece, and the hint stays until the game changes. If its move
+would end the game in a draw, the hint says so.
 
 `p` plays that move for you, whether or not you've asked for the hint. It's your move like any other,
 so `u` takes it back.

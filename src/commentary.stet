@@ -2,7 +2,7 @@
 import ./app { App }
 import ./board { Army, Board, Piece, Rank, Square }
 import ./coach { Advice, Remark, Win }
-import ./game { Turn }
+import ./game { Game, Turn }
 import ./look_back { LookBack }
 import ./position { Move, Outcome, Position }
 import ./shove
@@ -84,7 +84,10 @@ fn how_to_win(win: Win, position: Position) -> Text {
   "win in {win.turns}: {move_name(win.move, position)}."
 }
 
-pub fn hint(advice: Advice, position: Position) -> Text {
+pub fn hint(advice: Advice, game: Game) -> Text {
+  proved require game.outcome() is none and game.position.allows(advice.move())
+
+  position = game.position
   suggestion = match advice {
     :win(win) => "You can {how_to_win(win, position)}"
     :safe(move) => "Try {move_as_noun(move, position)}."
@@ -92,7 +95,11 @@ pub fn hint(advice: Advice, position: Position) -> Text {
       "No move is safe. {move_as_sentence_start(move, position)} holds out longest."
   }
 
-  "{suggestion} Press p to play it."
+  if game.after(advice.move()).outcome() is some(:drawn(_)) {
+    "{suggestion} It draws the game. Press p to play it."
+  } else {
+    "{suggestion} Press p to play it."
+  }
 }
 
 fn remark(noted: Remark, position: Position) -> Text {

@@ -1,5 +1,6 @@
+import random
 import ./diagrams { board_of, square }
-import ./game { Game }
+import ./games { after_shuffling, played }
 import ./position { Victory }
 
 fn slam_of(lines: [Str]) -> Turn {
@@ -146,12 +147,29 @@ test "a hint names a swing by what it would do" {
     (Advice.hold_out(:swing), open, "No move is safe. Shutting the door holds out longest."),
     (Advice.hold_out(:swing), shut, "No move is safe. Opening the door holds out longest."),
   )
-  expect hint(advice, position) == "{words} Press p to play it."
+  expect hint(advice, Game.new(position)) == "{words} Press p to play it."
 }
 
 test "a fridge square stays in lowercase at the start of a sentence" {
-  expect hint(:hold_out(:step(square("b1"), square("a1"))), Position { turn: :leftovers })
+  expect hint(:hold_out(:step(square("b1"), square("a1"))), Game.new(Position { turn: :leftovers }))
     == "No move is safe. b1 to a1 holds out longest. Press p to play it."
+}
+
+test "a hint says that a slam draws if it takes both dishes, and not if it takes one" {
+  (shelf, words) = each((".Ms..|..tS.", " It draws the game."), (".M...|..tS.", ""))
+  game = Game.new(Position { board: board_of(["....S|s....", shelf]) })
+  expect hint(:safe(:swing), game) == "Try shutting the door.{words} Press p to play it."
+}
+
+test "whatever move a hint names, it says that it draws just if playing it is then called a draw" (
+  seed: u64,
+) {
+  var rng = random.new(seed)
+  game = after_shuffling(board_of(["....S|s....", ".Ms..|..tS."]), edit rng)
+  for move in game.position.moves() {
+    state = App.new(game.position.turn, :mild, 1, played(game, move))
+    expect hint(:safe(move), game).contains("draw") == prompt(state).text.starts_with("A draw.")
+  }
 }
 
 test "a slip names a safe swing by what it would have done" {

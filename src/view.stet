@@ -88,7 +88,7 @@ fn status_lines(state: App, asked: Question?) {
   prompt = commentary.prompt(state)
   ui.label(prompt.text, style: tone_style(prompt.tone))
   if state.hint is some(advice) {
-    ui.label(commentary.hint(advice, state.game.position), style: coach_style)
+    ui.label(commentary.hint(advice, state.game), style: coach_style)
   } else {
     ui.label(state.game.turns.last().map(turn => commentary.last_move(turn, state.player)) else " ")
   }

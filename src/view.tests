@@ -264,7 +264,7 @@ test "whatever the player tries, a threat and any refusal are both on the screen
     expect screen.contains(table.state.notice)
     expect screen.contains(threat) == table.state.is_players_turn()
     if table.state.hint is some(advice) {
-      expect screen.contains(commentary.hint(advice, table.state.game.position))
+      expect screen.contains(commentary.hint(advice, table.state.game))
     }
   }
 }
@@ -302,9 +302,22 @@ test "c says how to win, and leaves the cursor alone if that's by the door" {
   expect table.press("c").contains(hint) and table.state.cursor == square(cursor)
 }
 
-test "c suggests a draw by repetition if nothing else is safe" {
+test "c suggests a draw by repetition if nothing else is safe, and says that it draws" {
   var table = table_at(stalled_siege(), :condiments)
-  expect table.press("c").contains("Try E4 to E3.")
+  expect table.press("c").contains("Try E4 to E3. It draws the game. Press p to play it.")
+  expect table.press("p").contains("A draw. This position has come up three times.")
+}
+
+test "c suggests a slam that takes both dishes if nothing else is safe, and says that it draws" {
+  board = board_of([".....|.....", ".ts..|..tM.", ".s...|....."])
+  var table = table_at(Game.new(Position { board }), :condiments)
+  expect table.press("c").contains("Try shutting the door. It draws the game. Press p to play it.")
+  expect table.press("px").contains("A draw. That slam took both dishes.")
+}
+
+test "a hint that doesn't draw says nothing of it" {
+  var table = table_at(lost_siege(6), :condiments)
+  expect table.press("c").contains("Try E3 to E2. Press p to play it.")
 }
 
 test "the advice is the same at every level, whatever the opponent's luck" {
