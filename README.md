@@ -30,6 +30,9 @@ wins. While the door is open, `›`, `»` and `✗` mark who would slide one squ
 With no pieces or no move, you lose. If a position comes up three times, or one slam takes both
 dishes, it's a draw.
 
+The last move's squares are lit, and have a `*` too, even without color. They're the square that a
+piece left and the one that it went to, or after a slam, each that a piece was shoved to or fell from.
+
 A tip: nothing is taller than the piece that guards the dish, but it can be rammed. Get a short piece
 in front of it, and shove that onto the dish with a piece of height 2.
 

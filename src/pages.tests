@@ -2,7 +2,7 @@ import ./board { Army }
 import ./diagrams { square }
 import ./game { Game }
 import ./games { continued, lost_siege, stalled_siege }
-import ./screens { flat_board }
+import ./screens { flat_board, squares_marked }
 import ./type_ahead { Backlog }
 
 with TypeAhead = Backlog.new()
@@ -208,6 +208,22 @@ test "the same position had no safe move before it could draw" {
   screen = player.press("rhhhh")
   expect shows_board_of(screen, stalled_siege())
   expect status(screen)[..2] == ["Turn 11 of 14   You played: E4 to E3.", "No move was safe."]
+}
+
+// A Session's text has no colors.
+fn last_move_marks(screen: Str) -> List<Text> {
+  squares_marked(screen.cut('\n').1 else panic("it has a title"), '*').map(at => at.name())
+}
+
+test "the last move's squares are marked, with a hint up, under the cursor and in a look-back" {
+  var player = player_in(lost_siege(4))
+  expect last_move_marks(player.press(each("", "c", "hj", "\r", "r"))) == ["C3", "c3"]
+}
+
+test "a slam's marks are where pieces landed, and there are none if nothing has moved" {
+  (turns, typed, marks) = each((0, "", ""), (4, "rh", ""), (12, "", "E2 c2"), (12, "r", "E2 c2"))
+  var player = player_in(lost_siege(turns))
+  expect last_move_marks(player.press(typed)).join(" ") == marks
 }
 
 test "a new game has only now to look at" {

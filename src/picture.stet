@@ -99,6 +99,9 @@ pub fn draw(edit frame: Frame, scene: Scene) {
     for coming in shove.shoves(scene.position.board) { draw_warning(edit frame, scene, coming) }
   }
 
+  ink: Color = :numbered(scene.light().ink)
+  for changed in scene.trail { mark(edit frame, scene, changed, 1, 1, "*", ink) }
+
   dot = dot_color(scene.light())
   for target in scene.targets { mark(edit frame, scene, target, 3, 1, "●", dot) }
   if scene.held is some(held) { mark(edit frame, scene, held, 3, 3, "▲", dot) }

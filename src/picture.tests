@@ -2,7 +2,7 @@ import colors { ColorSupport }
 import extra/tui { Run }
 import ./contrast { contrast, inks, runs_shown }
 import ./diagrams { board_of, square }
-import ./screens { flat_board, folded_board, warning_at }
+import ./screens { flat_board, folded_board, squares_marked, warning_at }
 
 fn drawn(scene: Scene) -> Text {
   var frame = Frame.new((width, height))
@@ -43,6 +43,12 @@ test "the last move's squares are lit, and no others" {
   expect squares.filter(at => lit.background(at) != plain.background(at)) == lit.trail
 }
 
+test "just the last move's squares have its mark, which hides nothing" (scene: Scene) {
+  marked = Scene { ..scene, trail: each(scene.trail, squares) }
+  expect squares_marked(drawn(marked), '*') == squares.filter(at => marked.trail.has(at))
+  expect drawn(marked).replace("*", " ") == drawn(Scene { ..scene, trail: [] })
+}
+
 fn runs_of(scene: Scene, palette: ColorSupport) -> List<Run> {
   var frame = Frame.new((width, height))
   draw(edit frame, scene)
@@ -74,7 +80,7 @@ fn must_be_legible(run: Run) -> Bool {
 
 fn too_faint(runs: [Run]) -> List<Text> {
   runs
-    .filter(run => must_be_legible(run) and contrast(run.style) < 3.0)
+    .filter(run => (must_be_legible(run) or run.text.contains("*")) and contrast(run.style) < 3.0)
     .map(run => "{run.text.trim()} at {contrast(run.style).to_fixed(1)}")
 }
 
