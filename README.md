@@ -88,8 +88,9 @@ Turns that are taken back can't be restored, so playing on from an earlier turn 
 
 ## What's proved
 The proofs cover what each command does, what the coach finds, and the text of the *prompt*, which is
-the first line under the board. They don't cover the keys, the screen or the coach's words. Only the
-line on crashing rules out a crash. A *slam* is shutting the door.
+the first line under the board. They don't cover the keys, the screen or the coach's words, apart from
+whether a hint says that it draws. Only the line on crashing rules out a crash. A *slam* is shutting
+the door.
 
 **The board**
 - Each door square meets exactly one shelf square, which meets it back.
@@ -136,6 +137,8 @@ line on crashing rules out a crash. A *slam* is shutting the door.
   is right, and any move that it names does win or is safe.
 - A hint is always the advice for the game as it stands, which depends on nothing else, and stays until
   the game changes. Asking changes neither the game nor the luck that varies the opponent's replies.
+- A hint ends with "It draws the game. Press p to play it." exactly when its move draws at once, by
+  taking both dishes or by repetition. Getting those words onto the screen is only tested.
 - On your turn, playing the coach's move plays just the move that a hint would give. The game, the
   cursor and the opponent's luck end up as if you'd made it by hand. At any other time, it changes
   nothing.
@@ -150,18 +153,21 @@ line on crashing rules out a crash. A *slam* is shutting the door.
   out as a game.
 - The keys, the cursor, picking up a piece, the menu, pausing, and the other words on the screen, such
   as why a move was refused or how a game was won.
+- When the two questions are asked, what they say and how they're answered, and that one that you turn
+  down changes nothing, including the opponent's replies.
 - That the warning, a refusal and a hint are all on a screen of 79 by 24.
 - That following the advice beats Mild, in four games. By hand, it won 193 of 200.
-- The coach's words, where a hint puts the cursor, and a look-back's steps, keys and screen, including
-  that the opponent waits, that its replies don't change, and that Enter plays on from the turn shown.
+- The coach's other words, where a hint puts the cursor, and a look-back's steps, keys and screen,
+  including that the opponent waits, that its replies don't change, and that you play on from the turn
+  shown.
 - That `p` works only on the board, and that whole games with it show the same screens and get the
   same replies as by hand, in two games.
 - That the coach is quick enough in a game of 100 turns. By hand, a hint, a step or Tab took at most
   0.2 s in 40 such games, and so did `p` at 112 points in a game of 1,000 turns.
 - That keys typed during the opponent's search, or while its reply is held up, make no move, and that
   no other key is lost. Generated keys are compared with the same keys typed after the reply.
-- The picture, the marks for who would be shoved, and the slam's animation. Tests read generated
-  boards back from the picture.
+- The picture, the marks for the last move and for who would be shoved, and the slam's animation. Tests
+  read generated boards back from the picture.
 - The colors, with 16 and with 256, in xterm's default palette. Every piece, height, dot and shove mark
   has a contrast of at least 3 to 1 on every square, the armies share no color, and lit squares differ
   from unlit ones. The shelves, dishes and cursor are only checked to differ from their backgrounds.

@@ -39,6 +39,9 @@ pub type App {
     @game.outcome() is none and @game.position.turn == @player and advice == coach.advice(@game)
   }
 
+  // Its move can be played, as the hint's words need in order to say how that ends.
+  claim if @hint is some(advice) { @game.position.allows(advice.move()) }
+
   claim every method {
     if old @hint is not none and identical(@game, old @game) { @hint is not none }
   }

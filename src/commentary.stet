@@ -2,7 +2,7 @@
 import ./app { App }
 import ./board { Army, Board, Piece, Rank, Square }
 import ./coach { Advice, Remark, Win }
-import ./game { Game, Turn }
+import ./game { Game, Turn, is_repeat }
 import ./look_back { LookBack }
 import ./position { Move, Outcome, Position }
 import ./shove
@@ -86,6 +86,7 @@ fn how_to_win(win: Win, position: Position) -> Text {
 
 pub fn hint(advice: Advice, game: Game) -> Text {
   proved require game.outcome() is none and game.position.allows(advice.move())
+  claim result.ends_with(" It draws the game. Press p to play it.") == draws(game, advice.move())
 
   position = game.position
   suggestion = match advice {
@@ -95,11 +96,21 @@ pub fn hint(advice: Advice, game: Game) -> Text {
       "No move is safe. {move_as_sentence_start(move, position)} holds out longest."
   }
 
+  // So only the next line can say that it draws.
+  prove not suggestion.ends_with("e game.")
+
   if game.after(advice.move()).outcome() is some(:drawn(_)) {
     "{suggestion} It draws the game. Press p to play it."
   } else {
     "{suggestion} Press p to play it."
   }
+}
+
+// Whether the move takes both dishes, or else ends nothing but brings a position up a third time.
+spec fn draws(game: Game, move: Move) -> Bool {
+  next = game.position.after(move)
+  next.has_butter(:condiments) and next.has_butter(:leftovers)
+    or next.outcome() is none and game.turns.count(turn => is_repeat(turn.before, next)) >= 2
 }
 
 fn remark(noted: Remark, position: Position) -> Text {
