@@ -1,7 +1,8 @@
 # Notes
 
 ## Open questions
-None.
+- If I press `q` before the opponent's search begins, and then Enter, Space, `d` or `p`, is that key
+  dropped, since it's still their turn? For now it removes the question, which says "any other key".
 
 ## Rules that must always hold
 1. Each door square meets exactly one shelf square, and that square meets it back.
@@ -46,8 +47,7 @@ None.
 - Playing on from an earlier turn asks first, and counts both sides' turns. From "Now" it doesn't ask.
 - A question takes the place of the page's bottom line, and the opponent waits. `y` goes ahead, and
   does nothing without a question. Ctrl-C quits, and any other key only removes the question.
-- A key that's dropped leaves a question up. But Enter, Space, `d` or `p`, typed at a question that
-  the opponent is waiting for, removes it like any other key.
+- A key that's dropped, because it was typed during the search or a held-up reply, leaves a question up.
 - A terminal that's too small hides a question, which can't be answered until it's shown again.
 - The warning of a threat looks only one turn ahead. It counts a slam even just after the door has
   been opened, since the door will have rested by then. After their slam, it appears as soon as the

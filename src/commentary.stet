@@ -96,7 +96,7 @@ pub fn hint(advice: Advice, game: Game) -> Text {
       "No move is safe. {move_as_sentence_start(move, position)} holds out longest."
   }
 
-  // So only the next line can say that it draws.
+  // The suggestion itself never says that the move draws.
   prove not suggestion.ends_with("e game.")
 
   if game.after(advice.move()).outcome() is some(:drawn(_)) {

@@ -92,7 +92,7 @@ pub Keyboard is ScreenIo {
 // This is long enough to empty the terminal's buffer, and too short to notice.
 const time_to_read = 5ms
 
-// This is far too short for anyone to answer the reply in, so no fresh key is set aside.
+// A key that comes this soon after the reply is stale too, but nobody can answer that quickly.
 const time_to_look = 20us
 const bytes_per_read = 64 << 10
 
