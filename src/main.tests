@@ -298,3 +298,30 @@ test "whatever keeps the reply from the terminal, no keys play a move until it h
   state = pages_after(typed, seed, stalls).current else panic("a game was started")
   expect state.game.turns.all(turn => turn.before.turn != state.player)
 }
+
+test "before the search, a move key cuts the player's own slam short, and plays nothing" {
+  run_as_written()
+  typed: List<(Duration, Str)> = [(1s, "\rd"), (1.2s, each("\r", " ", "d", "p"))]
+  screen = screen_after(typed)
+  expect screen.contains("The Leftovers are thinking…")
+  expect screen.contains("You slammed the door. Nothing budged.")
+  app = pages_after(typed + [(5s, "")], 1, []).current else panic("a game was started")
+  expect app.game.turns.size == 2 and app.held is none
+}
+
+test "before the search, a move key or Ctrl-L removes a question, and plays nothing" {
+  run_as_written()
+  asking: List<(Duration, Str)> = [(1s, "\r\rh\r"), (1.1s, "q")]
+  expect screen_after(asking).contains("Quit and lose this game?")
+  typed = asking + [(1.2s, each("\r", " ", "d", "p", "\x0c"))]
+  screen = screen_after(typed)
+  expect screen.contains("The Leftovers are thinking…") and not screen.contains("Quit and lose")
+  expect pages_after(typed + [(5s, "")], 1, []).current?.game.turns.size == 2
+}
+
+test "before the search, an undo makes it the player's turn, so a p behind it plays" {
+  run_as_written()
+  typed = [(1s, "\r\rh\r"), (1.2s, "up"), (5s, "")]
+  app = pages_after(typed, 1, []).current else panic("a game was started")
+  expect app.game.turns.size == 2 and app.game.turns[0].move == :swing
+}

@@ -480,3 +480,36 @@ test "a question that's turned down leaves everything as it was, including the r
     if step.waits { expect asked.wait(1s) == plain.wait(1s) }
   }
 }
+
+test "the menu's arrows go around, Space starts, and later choices wait for the next game" {
+  var player = Player {}
+  expect player.press(left).contains("[Leftovers]")
+  expect player.press(right).contains("[Condiments]")
+  expect player.press(up).contains("[Fiery]")
+  expect player.press(down).contains("[Mild]")
+
+  title = "Condiments (you) 7 : 7 Leftovers (Mild)"
+  expect player.press(" ").contains(title)
+  expect player.press("nao\x1b").contains(title)
+  expect player.press("n").contains(each("[Leftovers]", "[Tangy]"))
+}
+
+test "a held piece with nowhere to go has no dots, and Enter puts it back" {
+  var player = player_in(Game.new())
+  _ = player.press("hhh\rl\r")
+  _ = player.wait(1s)
+  screen = player.press("lk\r")
+  expect squares_marked(screen.cut('\n').1 else panic("it has a title"), '▲') == [square("C1")]
+  expect not screen.contains("●") and player.press("\t") == screen
+  expect not player.press("\r").contains("▲") and player.pages.current?.held is none
+}
+
+test "crossing onto a dish or a piece is refused in words, and the piece stays in hand" {
+  (keys, from, refusal) = each(
+    ("hhh", "E2", "Nobody can cross straight onto a butter dish."),
+    ("k", "B1", "That square is taken. Pieces are captured only by shoves."),
+  )
+  var player = player_in(continued(Game.new(), ["swing", "b3-c3"]))
+  expect player.press("{keys}\rf\r").contains(refusal)
+    and player.pages.current?.held == square(from)
+}
