@@ -1,25 +1,15 @@
-import ./board { Army }
 import ./diagrams { square }
 import ./game { Game }
 import ./games { continued, lost_siege, stalled_siege }
+import ./keys { down, left, right, up }
+import ./players { Player, player_in }
 import ./screens { flat_board, squares_marked }
 import ./type_ahead { Backlog }
 
 with TypeAhead = Backlog.new()
 
-type Player { pages: Pages = Pages.new(1), session: ui.Session = ui.Session.new((80, 24)) }
-
-// Returns the text on the screen after these keys are typed.
-fn Player.press(edit self, keys: Str) -> Text {
-  @session.send_keys(keys, uses_alt: false)
-  frame = @session.render((edit provider) => with ui.View = edit provider { show(edit @pages) })
-  if TypeAhead.awaited_frame() is some(drawn) { TypeAhead.note_taken(drawn) }
-  frame.text()
-}
-
-fn Player.wait(edit self, time: Duration) -> Text {
-  @session.advance(time)
-  @press("")
+pub fn pages_showing(app: App) -> Pages {
+  Pages { ..Pages.new(1), current: app, shows_menu: false }
 }
 
 test "the menu chooses the army and the opponent" {
@@ -33,7 +23,7 @@ test "the opponent opens if the player has the leftovers" {
   var player = Player {}
   _ = player.press("a\r")
   _ = player.wait(1s)
-  expect player.pages.current?.game.turns.size == 1
+  expect player.game().turns.size == 1
 }
 
 test "the rules fit the screen, and lead back to where they were opened" {
@@ -50,7 +40,7 @@ test "a game can be resumed from the menu, or replaced" {
   expect player.press("n").contains("Esc back to your game")
   expect player.press("\x1b") == during
   _ = player.press("n\r")
-  expect player.pages.current?.game.turns.size == 0
+  expect player.game().turns.size == 0
 }
 
 test "a small terminal pauses the game, and can still quit" {
@@ -59,7 +49,7 @@ test "a small terminal pauses the game, and can still quit" {
   player.session.resize(each((78, 24), (80, 23)))
   expect player.press("").contains("at least 79 by 24")
   _ = player.press("dq")
-  expect player.pages.current?.game.turns.size == 0 and player.session.has_quit()
+  expect player.game().turns.size == 0 and player.session.has_quit()
 }
 
 test "the opponent waits while the terminal is too small, or the menu or the rules are open" {
@@ -69,12 +59,12 @@ test "the opponent waits while the terminal is too small, or the menu or the rul
   if page_key.is_empty() { player.session.resize((78, 24)) }
   _ = player.press(page_key)
   for _ in 0..3 { _ = player.wait(1s) }
-  expect player.pages.current?.game.turns.size == 0
+  expect player.game().turns.size == 0
 
   player.session.resize((80, 24))
   _ = player.press("\x1b")
   _ = player.wait(1s)
-  expect player.pages.current?.game.turns.size == 1
+  expect player.game().turns.size == 1
 }
 
 test "the smallest terminal that's promised shows the whole game" {
@@ -85,7 +75,7 @@ test "the smallest terminal that's promised shows the whole game" {
 test "a key that leaves the game cuts a slam short too" {
   var player = Player {}
   _ = player.press("\rd")
-  expect player.pages.current?.slam_frame is not none
+  expect player.app().slam_frame is not none
   expect player.press(each("n", "?")).contains("Esc")
   expect player.press("\x1b").contains("You slammed the door.")
 }
@@ -114,20 +104,6 @@ test "no keys cut a line short or crash the screen" (seed: u32) {
     expect not player.wait(500ms).replace("thinking…", "").contains("…")
   }
 }
-
-const up = "\x1b[A"
-const down = "\x1b[B"
-const right = "\x1b[C"
-const left = "\x1b[D"
-
-fn player_in(game: Game, army: Army = :condiments) -> Player {
-  Player {
-    pages: Pages { ..Pages.new(1), current: App.new(army, :mild, 1, game), shows_menu: false },
-    session: ui.Session.new((79, 24)),
-  }
-}
-
-fn Player.game(self) -> Game { @pages.current?.game else panic("a game has been started") }
 
 // The five lines below the board.
 fn status(screen: Str) -> List<Text> { screen.lines()[19..24].map(line => Text(line.trim())) }
@@ -290,7 +266,7 @@ test "q asks on the bottom line of every page, finished or not, and y quits" {
 test "any key but y only removes the question, and a threat is shown beside it" {
   var player = player_in(lost_siege(8))
   before = player.press("jj\r")
-  expect player.pages.current?.held == square("B4")
+  expect player.app().held == square("B4")
   expect status(player.press("q"))[0] == "Careful! They threaten to win on their next turn."
   key = each("d", "q", "\r", " ", "\x1b", "n", "?", "u", "p", "Y", "\x19", "\x1a", up)
   expect player.press(key) == before and player.game() == lost_siege(8)
@@ -468,7 +444,7 @@ test "a question that's turned down leaves everything as it was, including the r
   for step in steps {
     screen = plain.press("x")  // This skips a slam, or removes a question that both were asked.
     expect asked.press("x") == screen
-    has_moved = plain.pages.current?.has_moved() == true
+    has_moved = plain.app().has_moved()
     for (asking, would_ask) in [("q", has_moved), ("\r", screen.contains(" played: "))] {
       if not would_ask { continue }
       expect asked.press(asking).contains("or any other key to stay.")
@@ -501,7 +477,7 @@ test "a held piece with nowhere to go has no dots, and Enter puts it back" {
   screen = player.press("lk\r")
   expect squares_marked(screen.cut('\n').1 else panic("it has a title"), '▲') == [square("C1")]
   expect not screen.contains("●") and player.press("\t") == screen
-  expect not player.press("\r").contains("▲") and player.pages.current?.held is none
+  expect not player.press("\r").contains("▲") and player.app().held is none
 }
 
 test "crossing onto a dish or a piece is refused in words, and the piece stays in hand" {
@@ -510,6 +486,5 @@ test "crossing onto a dish or a piece is refused in words, and the piece stays i
     ("k", "B1", "That square is taken. Pieces are captured only by shoves."),
   )
   var player = player_in(continued(Game.new(), ["swing", "b3-c3"]))
-  expect player.press("{keys}\rf\r").contains(refusal)
-    and player.pages.current?.held == square(from)
+  expect player.press("{keys}\rf\r").contains(refusal) and player.app().held == square(from)
 }
