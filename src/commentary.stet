@@ -13,10 +13,10 @@ pub table pattern_name(rank: Rank) -> Str {
   :tall   => "one step up, down or sideways"
 }
 
-pub fn score(state: App) -> Text {
-  ours = state.game.position.board.count(state.player)
-  theirs = state.game.position.board.count(state.player.other())
-  "{state.player.title} (you) {ours} : {theirs} {state.player.other().title} ({state.level.title})"
+pub fn score(app: App) -> Text {
+  ours = app.game.position.board.count(app.player)
+  theirs = app.game.position.board.count(app.player.other())
+  "{app.player.title} (you) {ours} : {theirs} {app.player.other().title} ({app.level.title})"
 }
 
 table door_state(is_shut: Bool, just_moved: Bool) -> Str {
@@ -138,40 +138,40 @@ pub type Tone = calm | warning | good | bad
 pub data Prompt { text: Text, tone: Tone = :calm }
 
 // What the player most needs to know now.
-pub fn prompt(state: App) -> Prompt {
+pub fn prompt(app: App) -> Prompt {
   // Unless a command has just been refused, the player is told the result.
-  claim if state.notice.is_empty() and state.game.outcome() is some(outcome) {
-    result == verdict(outcome, state.player)
+  claim if app.notice.is_empty() and app.game.outcome() is some(outcome) {
+    result == verdict(outcome, app.player)
   }
 
   // Nothing hides a threat, and there are no false alarms.
-  claim if state.is_players_turn() and is_threatened(state.game.position) {
+  claim if app.is_players_turn() and is_threatened(app.game.position) {
     result.text.starts_with("Careful! They threaten to win")
   }
 
-  claim if state.notice.is_empty() and state.is_players_turn() {
-    result.text.starts_with("Careful!") == is_threatened(state.game.position)
+  claim if app.notice.is_empty() and app.is_players_turn() {
+    result.text.starts_with("Careful!") == is_threatened(app.game.position)
   }
 
   // Nobody is told that a game is over while it's still going on.
-  claim if state.notice.is_empty() and state.game.outcome() is none {
+  claim if app.notice.is_empty() and app.game.outcome() is none {
     not result.text.starts_with("You win")
       and not result.text.starts_with("You lose")
       and not result.text.starts_with("A draw")
   }
 
-  if state.is_players_turn() and is_threatened(state.game.position) { return threat_warning() }
-  if not state.notice.is_empty() { return Prompt { text: state.notice, tone: :warning } }
-  if state.game.outcome() is some(outcome) { return verdict(outcome, state.player) }
-  if state.is_opponents_turn() {
-    return Prompt { text: "The {state.player.other().title} are thinking…" }
+  if app.is_players_turn() and is_threatened(app.game.position) { return threat_warning() }
+  if not app.notice.is_empty() { return Prompt { text: app.notice, tone: :warning } }
+  if app.game.outcome() is some(outcome) { return verdict(outcome, app.player) }
+  if app.is_opponents_turn() {
+    return Prompt { text: "The {app.player.other().title} are thinking…" }
   }
 
-  if state.held is not none {
+  if app.held is not none {
     return Prompt { text: "Choose a dot, or press Esc to put it back." }
   }
 
-  Prompt { text: "Your turn. Get a piece to the butter on {state.player.other().dish().name()}." }
+  Prompt { text: "Your turn. Get a piece to the butter on {app.player.other().dish().name()}." }
 }
 
 fn threat_warning() -> Prompt {
@@ -227,34 +227,34 @@ fn verdict(outcome: Outcome, player: Army) -> Prompt {
   }
 }
 
-pub fn under_cursor(state: App) -> Text {
-  at = state.cursor
-  piece = state.game.position.board.at(at) else {
+pub fn under_cursor(app: App) -> Text {
+  at = app.cursor
+  piece = app.game.position.board.at(at) else {
     if not at.is_dish() { return "{at.name()}: Empty, facing {at.facing().name()}." }
-    return "{at.name()}: {if at == state.player.dish() { "Your" } else { "Their" }} butter dish."
+    return "{at.name()}: {if at == app.player.dish() { "Your" } else { "Their" }} butter dish."
   }
 
-  name = owned_name(piece, state.player)
+  name = owned_name(piece, app.player)
   "{at.name()}: {name}, height {piece.rank.height}. It moves {pattern_name(piece.rank)}."
 }
 
 // Where a look-back is, and the move that was played from there.
-pub fn heading(review: LookBack) -> Text {
-  turn = review.next_turn() else return "Now"
-  who = if turn.before.turn == review.player { "You" } else { "They" }
+pub fn heading(look_back: LookBack) -> Text {
+  turn = look_back.next_turn() else return "Now"
+  who = if turn.before.turn == look_back.player { "You" } else { "They" }
   move = move_name(turn.move, turn.before)
-  "Turn {review.played + 1} of {review.game.turns.size}   {who} played: {move}."
+  "Turn {look_back.played + 1} of {look_back.game.turns.size}   {who} played: {move}."
 }
 
 // The coach's remark on an earlier turn, or else the present's result or warning.
-pub fn comment(review: LookBack) -> Prompt {
-  if review.next_turn() is some(turn) {
-    return Prompt { text: review.remark.map(noted => remark(noted, turn.before)) else " " }
+pub fn comment(look_back: LookBack) -> Prompt {
+  if look_back.next_turn() is some(turn) {
+    return Prompt { text: look_back.remark.map(noted => remark(noted, turn.before)) else " " }
   }
 
-  if review.game.outcome() is some(outcome) { return verdict(outcome, review.player) }
-  now = review.game.position
-  if now.turn == review.player and is_threatened(now) {
+  if look_back.game.outcome() is some(outcome) { return verdict(outcome, look_back.player) }
+  now = look_back.game.position
+  if now.turn == look_back.player and is_threatened(now) {
     threat_warning()
   } else {
     Prompt { text: " " }

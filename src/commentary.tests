@@ -51,13 +51,13 @@ test "a step and a crossing are reported by their squares" {
 }
 
 test "the prompt names the goal, then what to do with a piece, then why that was refused" {
-  var state = App.new(:leftovers, :mild, 1, Game.new(Position { turn: :leftovers }))
-  expect prompt(state) == Prompt { text: "Your turn. Get a piece to the butter on E2." }
-  state.select()
-  expect prompt(state) == Prompt { text: "Choose a dot, or press Esc to put it back." }
-  state.point_at(square("B2"))
-  state.select()
-  expect prompt(state)
+  var app = App.new(:leftovers, :mild, 1, Game.new(Position { turn: :leftovers }))
+  expect prompt(app) == Prompt { text: "Your turn. Get a piece to the butter on E2." }
+  app.select()
+  expect prompt(app) == Prompt { text: "Choose a dot, or press Esc to put it back." }
+  app.point_at(square("B2"))
+  app.select()
+  expect prompt(app)
     == Prompt { text: "Pieces can cross only while the door is shut.", tone: :warning }
 }
 
@@ -115,16 +115,16 @@ test "each draw is explained" {
 }
 
 test "the square under the cursor is described" {
-  var state = app_at([".....|s....", "...M.|....."])
-  expect under_cursor(state) == "B2: Your mustard, height 2. It moves one step diagonally."
-  state.point_at(square("e2"))
-  expect under_cursor(state) == "e2: Their butter dish."
-  state.point_at(square("e3"))
-  expect under_cursor(state) == "e3: Empty, facing E3."
+  var app = app_at([".....|s....", "...M.|....."])
+  expect under_cursor(app) == "B2: Your mustard, height 2. It moves one step diagonally."
+  app.point_at(square("e2"))
+  expect under_cursor(app) == "e2: Their butter dish."
+  app.point_at(square("e3"))
+  expect under_cursor(app) == "e3: Empty, facing E3."
 }
 
 test "the square under the cursor is described from the leftovers' side too" {
-  var state = app_at([".....|...t.", "...M.|.s..."], :leftovers)
+  var app = app_at([".....|...t.", "...M.|.s..."], :leftovers)
   (name, description) = each(
     ("b2", "Your dumpling, height 1. It moves one step in any direction."),
     ("d1", "Your soup flask, height 3. It moves one step up, down or sideways."),
@@ -132,8 +132,8 @@ test "the square under the cursor is described from the leftovers' side too" {
     ("e2", "Your butter dish."),
     ("E2", "Their butter dish."),
   )
-  state.point_at(square(name))
-  expect under_cursor(state) == "{name}: {description}"
+  app.point_at(square(name))
+  expect under_cursor(app) == "{name}: {description}"
 }
 
 test "a hint names a swing by what it would do" {
@@ -167,8 +167,8 @@ test "whatever move a hint names, it says that it draws just if playing it is th
   var rng = random.new(seed)
   game = after_shuffling(board_of(["....S|s....", ".Ms..|..tS."]), edit rng)
   for move in game.position.moves() {
-    state = App.new(game.position.turn, :mild, 1, played(game, move))
-    expect hint(:safe(move), game).contains("draw") == prompt(state).text.starts_with("A draw.")
+    app = App.new(game.position.turn, :mild, 1, played(game, move))
+    expect hint(:safe(move), game).contains("draw") == prompt(app).text.starts_with("A draw.")
   }
 }
 

@@ -20,13 +20,13 @@ const time_to_stop = 5s
 const screen_options = ui.Options { uses_alt: false }
 
 // Takes over the terminal, runs the view until it ends, and then puts the terminal back.
-fn run_on_screen(edit state: Pages) -> ui.Ending {
+fn run_on_screen(edit pages: Pages) -> ui.Ending {
   (ending, received) = terminal.full_screen(time_to_stop, screen => with ScreenIo = screen.io() {
     with TypeAhead = Backlog.new(), ScreenIo = Keyboard {} {
       ui.run(
-        edit state,
+        edit pages,
         screen_options,
-        (edit draft, edit provider) => with ui.View = edit provider { pages.show(edit draft) },
+        (edit draft, edit provider) => with ui.View = edit provider { draft.show() },
       )
     }
   })
@@ -38,8 +38,8 @@ fn run_on_screen(edit state: Pages) -> ui.Ending {
 
 fn main() -> u8 {
   _ = cli.read<Options>("fridge-siege") catch e { return cli.report(e) }
-  var state = Pages.new(Random.bytes(8).load_le64(0))
-  ending = run_on_screen(edit state) catch e {
+  var pages = Pages.new(Random.bytes(8).load_le64(0))
+  ending = run_on_screen(edit pages) catch e {
     return io.report(1, "fridge-siege: can't use the terminal: {e}")
   }
 

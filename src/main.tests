@@ -74,12 +74,12 @@ fn pages_after(typed: [(Duration, Str)], seed: u64, stalls: [Stall]) -> Pages {
   for (time, text) in typed { Stdin.after(time, text) }
   (last_time, _) = typed.last() else panic("something is typed")
   Stdin.after(last_time + 100ms, "\x03")
-  var state = Pages.new(seed)
+  var pages = Pages.new(seed)
   with Stdout = StallingOutput { start: Clock.monotonic(), stalls } {
-    expect run_on_screen(edit state) == :interrupted
+    expect run_on_screen(edit pages) == :interrupted
   }
 
-  state
+  pages
 }
 
 // What the terminal showed last.
@@ -295,8 +295,8 @@ test "whatever keeps the reply from the terminal, no keys play a move until it h
   first = before.map(number => keys[number]).join("") + to_board_and_move
   second = later.map(number => keys[number]).join("")
   typed = [(1s, "a\r"), (holdup.time, holdup.typed), (3s, first[..]), (4s, second[..]), (7s, "")]
-  state = pages_after(typed, seed, stalls).current else panic("a game was started")
-  expect state.game.turns.all(turn => turn.before.turn != state.player)
+  app = pages_after(typed, seed, stalls).current else panic("a game was started")
+  expect app.game.turns.all(turn => turn.before.turn != app.player)
 }
 
 test "before the search, a move key cuts the player's own slam short, and plays nothing" {

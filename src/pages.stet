@@ -18,7 +18,7 @@ pub type Pages {
   pub readonly current: App? = none,
 
   // While this is open, it's shown in place of the game, which waits.
-  review: LookBack? = none,
+  look_back: LookBack? = none,
   shows_menu: Bool = true,
   shows_rules: Bool = false,
 
@@ -29,7 +29,7 @@ pub type Pages {
 
 pub fn Pages.new(seed: u64) -> Pages { Pages { rng: random.new(seed) } }
 
-pub fn show(edit pages: Pages) {
+pub fn Pages.show(edit self) {
   TypeAhead.set_shows_board(false)  // until `view.show` says otherwise
   ui.with_size((columns, rows) => {
     if columns < picture.width or rows < view.height {
@@ -40,70 +40,70 @@ pub fn show(edit pages: Pages) {
 
     ui.row(() => {
       ui.spacer()
-      ui.column(width: :fixed(picture.width), () => show_page(edit pages))
+      ui.column(width: :fixed(picture.width), () => @show_page())
       ui.spacer()
     })
   })
 }
 
-fn show_page(edit pages: Pages) {
-  if pages.shows_rules {
+fn Pages.show_page(edit self) {
+  if @shows_rules {
     ui.column(gap: 1, () => {
       ui.text(rules.trim_end())
-      question.bottom_line(pages.asked, "Press ? or Esc to go back.")
+      question.bottom_line(@asked, "Press ? or Esc to go back.")
     })
 
-    if ui.is_pressed(:escape) { pages.shows_rules = false }
-  } else if not pages.shows_menu and edit pages.current is some(state) {
-    show_game(edit state, edit pages.review, edit pages.asked)
-    if ui.is_pressed(:char('n')) { pages.shows_menu = true }
+    if ui.is_pressed(:escape) { @shows_rules = false }
+  } else if not @shows_menu and edit @current is some(app) {
+    show_game(edit app, edit @look_back, edit @asked)
+    if ui.is_pressed(:char('n')) { @shows_menu = true }
   } else {
-    menu.show(edit pages.choices, can_resume: pages.current is not none, pages.asked)
-    if ui.is_pressed(:enter) or ui.is_pressed(:char(' ')) { pages.start_game() }
-    if pages.current is not none and ui.is_pressed(:escape) { pages.shows_menu = false }
+    menu.show(edit @choices, can_resume: @current is not none, @asked)
+    if ui.is_pressed(:enter) or ui.is_pressed(:char(' ')) { @start_game() }
+    if @current is not none and ui.is_pressed(:escape) { @shows_menu = false }
   }
 
-  if ui.is_pressed(:char('?')) { pages.shows_rules = not pages.shows_rules }
+  if ui.is_pressed(:char('?')) { @shows_rules = not @shows_rules }
   if ui.is_pressed(:char('q')) {
-    if pages.current is some(state) and state.has_moved() { pages.asked = :quit } else { ui.quit() }
+    if @current is some(app) and app.has_moved() { @asked = :quit } else { ui.quit() }
   }
 
   // This comes after the page, so that a key that's dropped there isn't an answer.
-  if pages.asked is some(asked) and question.answer() is some(is_yes) {
-    pages.asked = none
+  if @asked is some(asked) and question.answer() is some(is_yes) {
+    @asked = none
     if is_yes {
       match asked {
         :quit => ui.quit()
-        :take_back(_) => pages.play_on()
+        :take_back(_) => @play_on()
       }
     }
   }
 }
 
-fn show_game(edit state: App, edit review: LookBack?, edit asked: Question?) {
-  if edit review is some(opened) {
-    view.show_look_back(edit opened, asked)
-    later_turns = opened.game.turns.size - opened.played
+fn show_game(edit app: App, edit open_look_back: LookBack?, edit asked: Question?) {
+  if edit open_look_back is some(look_back) {
+    view.show_look_back(edit look_back, asked)
+    later_turns = look_back.game.turns.size - look_back.played
     if ui.is_pressed(:enter) or ui.is_pressed(:char(' ')) {
-      if later_turns > 0 { asked = :take_back(later_turns) } else { review = none }
+      if later_turns > 0 { asked = :take_back(later_turns) } else { open_look_back = none }
     }
 
-    if ui.is_pressed(:escape) or ui.is_pressed(:char('r')) { review = none }
+    if ui.is_pressed(:escape) or ui.is_pressed(:char('r')) { open_look_back = none }
   } else {
-    view.show(edit state, asked)
-    if ui.is_pressed(:char('r')) { review = LookBack.new(state.game, state.player) }
+    view.show(edit app, asked)
+    if ui.is_pressed(:char('r')) { open_look_back = LookBack.new(app.game, app.player) }
   }
 }
 
 // Closes the look-back, and takes back the turns from the one that it showed.
 fn Pages.play_on(edit self) {
-  opened = @review.take() else panic("only a look-back asks this")
-  edit state = @current else panic("a look-back is of a game")
-  state.take_back_to(opened.played)
+  look_back = @look_back.take() else panic("only a look-back asks this")
+  edit app = @current else panic("a look-back is of a game")
+  app.take_back_to(look_back.played)
 }
 
 fn Pages.start_game(edit self) {
   @current = App.new(@choices.army, @choices.level, @rng.next())
-  @review = none
+  @look_back = none
   @shows_menu = false
 }

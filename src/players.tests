@@ -22,8 +22,7 @@ pub fn player_in(game: Game, army: Army = :condiments) -> Player {
 // Returns the text on the screen after these keys are typed. The terminal takes it at once.
 pub fn Player.press(edit self, keys: Str) -> Text {
   @session.send_keys(keys, uses_alt: false)
-  frame =
-    @session.render((edit provider) => with ui.View = edit provider { pages.show(edit @pages) })
+  frame = @session.render((edit provider) => with ui.View = edit provider { @pages.show() })
   if TypeAhead.awaited_frame() is some(drawn) { TypeAhead.note_taken(drawn) }
   frame.text()
 }

@@ -50,10 +50,10 @@ fn check_time(job: Str, limit: Duration, work: fn()) {
 fn main() {
   for seed, player in Army.all {
     game = sound_game(seed)
-    var review = LookBack.new(game, player)
-    check_time("Tab", 5s, () => review.go_to_earlier_remark())
-    if not review.found_nothing { panic("a sound game has no remark") }
-    check_time("a step", 1s, () => review.step_back())
+    var look_back = LookBack.new(game, player)
+    check_time("Tab", 5s, () => look_back.go_to_earlier_remark())
+    if not look_back.found_nothing { panic("a sound game has no remark") }
+    check_time("a step", 1s, () => look_back.step_back())
     check_time("a hint", 1s, () => {
       if game.outcome() is none { Console.print("{coach.advice(game)}") }
     })
