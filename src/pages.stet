@@ -1,15 +1,18 @@
-// Which page is on the screen, and the keys that lead from one to another.
+// Which page is on the screen, and how one leads to another. Each page has a module of its own,
+// with a `draw` and a `handle_keys`. A key that reaches beyond its page comes back here as a
+// `Request`.
 import random { Rng }
 import extra/term_ui as ui
 import ./app { App }
+import ./board_page
 import ./look_back { LookBack }
-import ./menu { Choices }
+import ./look_back_page
+import ./menu_page { Choices }
+import ./page_parts
 import ./picture
 import ./question { Question }
+import ./rules_page
 import ./type_ahead { TypeAhead }
-import ./view
-
-const rules: Str = embed "rules.txt"
 
 pub type Pages {
   choices: Choices = Choices {},
@@ -29,11 +32,15 @@ pub type Pages {
 
 pub fn Pages.new(seed: u64) -> Pages { Pages { rng: random.new(seed) } }
 
+// This runs again after every key or timer, so a page may change things only inside a handler, such
+// as `if ui.is_pressed(…)` or `if ui.every(…)`.
 pub fn Pages.show(edit self) {
-  TypeAhead.set_shows_board(false)  // until `view.show` says otherwise
+  TypeAhead.set_shows_board(false)  // until `show_game` says otherwise
   ui.with_size((columns, rows) => {
-    if columns < picture.width or rows < view.height {
-      ui.text("Make the terminal at least {picture.width} by {view.height}, or press q to quit.")
+    if columns < picture.width or rows < page_parts.height {
+      ui.text(
+        "Make the terminal at least {picture.width} by {page_parts.height}, or press q to quit."
+      )
       if ui.is_pressed(:char('q')) { ui.quit() }
       return
     }
@@ -48,19 +55,19 @@ pub fn Pages.show(edit self) {
 
 fn Pages.show_page(edit self) {
   if @shows_rules {
-    ui.column(gap: 1, () => {
-      ui.text(rules.trim_end())
-      question.bottom_line(@asked, "Press ? or Esc to go back.")
-    })
-
-    if ui.is_pressed(:escape) { @shows_rules = false }
+    rules_page.draw(@asked)
+    if rules_page.handle_keys() is some(:close) { @shows_rules = false }
   } else if not @shows_menu and edit @current is some(app) {
     show_game(edit app, edit @look_back, edit @asked)
     if ui.is_pressed(:char('n')) { @shows_menu = true }
   } else {
-    menu.show(edit @choices, can_resume: @current is not none, @asked)
-    if ui.is_pressed(:enter) or ui.is_pressed(:char(' ')) { @start_game() }
-    if @current is not none and ui.is_pressed(:escape) { @shows_menu = false }
+    can_resume = @current is not none
+    menu_page.draw(@choices, can_resume, @asked)
+    match menu_page.handle_keys(edit @choices, can_resume) {
+      some(:start_game) => @start_game()
+      some(:resume) => @shows_menu = false
+      none => {}
+    }
   }
 
   if ui.is_pressed(:char('?')) { @shows_rules = not @shows_rules }
@@ -82,16 +89,23 @@ fn Pages.show_page(edit self) {
 
 fn show_game(edit app: App, edit open_look_back: LookBack?, edit asked: Question?) {
   if edit open_look_back is some(look_back) {
-    view.show_look_back(edit look_back, asked)
-    later_turns = look_back.game.turns.size - look_back.played
-    if ui.is_pressed(:enter) or ui.is_pressed(:char(' ')) {
-      if later_turns > 0 { asked = :take_back(later_turns) } else { open_look_back = none }
+    board_page.drop_stale_keys()
+    look_back_page.draw(look_back, asked)
+    match look_back_page.handle_keys(edit look_back) {
+      some(:close) => open_look_back = none
+      some(:ask(question)) => asked = question
+      none => {}
     }
-
-    if ui.is_pressed(:escape) or ui.is_pressed(:char('r')) { open_look_back = none }
   } else {
-    view.show(edit app, asked)
-    if ui.is_pressed(:char('r')) { open_look_back = LookBack.new(app.game, app.player) }
+    TypeAhead.set_shows_board(true)
+
+    // This comes first, so that a key that's dropped doesn't cut the reply's slam short.
+    board_page.drop_stale_keys()
+    board_page.draw(app, asked)
+    board_page.handle_timers(edit app, asked)
+    if board_page.handle_keys(edit app) is some(:look_back) {
+      open_look_back = LookBack.new(app.game, app.player)
+    }
   }
 }
 

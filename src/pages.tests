@@ -30,7 +30,7 @@ test "the rules fit the screen, and lead back to where they were opened" {
   var player = Player {}
   before = player.press(each("", "\r"))
   shown = player.press("?")
-  expect rules.lines().all(line => shown.contains(line))
+  expect rules_page.rules.lines().all(line => shown.contains(line))
   expect player.press(each("?", "\x1b")) == before
 }
 

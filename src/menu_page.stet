@@ -4,6 +4,7 @@ import extra/tui { Style }
 import ./board { Army, Rank }
 import ./commentary
 import ./opponent { Level }
+import ./page_parts { is_either_pressed }
 import ./picture
 import ./question { Question }
 
@@ -20,7 +21,7 @@ table boast(level: Level) -> Str {
   :fiery => "It looks as far ahead as it can in about a second."
 }
 
-pub fn show(edit choices: Choices, can_resume: Bool, asked: Question?) {
+pub fn draw(choices: Choices, can_resume: Bool, asked: Question?) {
   ui.column(gap: 1, padding: (2, 1), () => {
     ui.label(
       "T H E   F R I D G E   D O O R   S I E G E",
@@ -46,13 +47,20 @@ pub fn show(edit choices: Choices, can_resume: Bool, asked: Question?) {
       "Enter start   ? rules   {if can_resume { "Esc back to your game   " } else { "" }}q quit",
     )
   })
+}
 
+pub type Request = start_game | resume
+
+pub fn handle_keys(edit choices: Choices, can_resume: Bool) -> Request? {
   if ui.is_pressed(:char('a')) or ui.is_pressed(:left) or ui.is_pressed(:right) {
     choices.army = choices.army.other()
   }
 
-  if ui.is_pressed(:char('o')) or ui.is_pressed(:down) { choices.level = rotated(choices.level, 1) }
+  if is_either_pressed(:down, 'o') { choices.level = rotated(choices.level, 1) }
   if ui.is_pressed(:up) { choices.level = rotated(choices.level, -1) }
+  if is_either_pressed(:enter, ' ') { return :start_game }
+  if can_resume and ui.is_pressed(:escape) { return :resume }
+  none
 }
 
 fn rotated(level: Level, steps: Int) -> Level {
