@@ -46,5 +46,5 @@ pub fn handle_keys(edit look_back: LookBack) -> Request? {
 // From "Now" there's nothing to take back, so there's nothing to ask.
 fn request_to_play_on(look_back: LookBack) -> Request {
   later_turns = look_back.game.turns.size - look_back.played
-  if later_turns > 0 { :ask(:take_back(later_turns)) } else { :close }
+  if later_turns > 0 { :ask(:play_on(look_back.played, later_turns)) } else { :close }
 }

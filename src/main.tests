@@ -295,7 +295,7 @@ test "whatever keeps the reply from the terminal, no keys play a move until it h
   first = before.map(number => keys[number]).join("") + to_board_and_move
   second = later.map(number => keys[number]).join("")
   typed = [(1s, "a\r"), (holdup.time, holdup.typed), (3s, first[..]), (4s, second[..]), (7s, "")]
-  app = pages_after(typed, seed, stalls).current else panic("a game was started")
+  app = pages_after(typed, seed, stalls).current?.app else panic("a game was started")
   expect app.game.turns.all(turn => turn.before.turn != app.player)
 }
 
@@ -305,7 +305,7 @@ test "before the search, a move key cuts the player's own slam short, and plays 
   screen = screen_after(typed)
   expect screen.contains("The Leftovers are thinking…")
   expect screen.contains("You slammed the door. Nothing budged.")
-  app = pages_after(typed + [(5s, "")], 1, []).current else panic("a game was started")
+  app = pages_after(typed + [(5s, "")], 1, []).current?.app else panic("a game was started")
   expect app.game.turns.size == 2 and app.held is none
 }
 
@@ -316,12 +316,12 @@ test "before the search, a move key or Ctrl-L removes a question, and plays noth
   typed = asking + [(1.2s, each("\r", " ", "d", "p", "\x0c"))]
   screen = screen_after(typed)
   expect screen.contains("The Leftovers are thinking…") and not screen.contains("Quit and lose")
-  expect pages_after(typed + [(5s, "")], 1, []).current?.game.turns.size == 2
+  expect pages_after(typed + [(5s, "")], 1, []).current?.app.game.turns.size == 2
 }
 
 test "before the search, an undo makes it the player's turn, so a p behind it plays" {
   run_as_written()
   typed = [(1s, "\r\rh\r"), (1.2s, "up"), (5s, "")]
-  app = pages_after(typed, 1, []).current else panic("a game was started")
+  app = pages_after(typed, 1, []).current?.app else panic("a game was started")
   expect app.game.turns.size == 2 and app.game.turns[0].move == :swing
 }

@@ -18,16 +18,21 @@ pub type Pages {
   choices: Choices = Choices {},
 
   // The game is kept while the menu is open, so that a stray n doesn't lose it.
-  pub readonly current: App? = none,
+  pub readonly current: CurrentGame? = none,
+  is_menu_open: Bool = true,
+  are_rules_open: Bool = false,
+  rng: Rng,
+}
 
-  // While this is open, it's shown in place of the game, which waits.
+// A game, and what ends with it.
+pub type CurrentGame {
+  pub readonly app: App,
+
+  // While this is open, it's shown in place of the board, and the opponent waits.
   look_back: LookBack? = none,
-  shows_menu: Bool = true,
-  shows_rules: Bool = false,
 
   // While this is asked, the page that it's on stays as it is, and the opponent waits.
   asked: Question? = none,
-  rng: Rng,
 }
 
 pub fn Pages.new(seed: u64) -> Pages { Pages { rng: random.new(seed) } }
@@ -35,89 +40,111 @@ pub fn Pages.new(seed: u64) -> Pages { Pages { rng: random.new(seed) } }
 // This runs again after every key or timer, so a page may change things only inside a handler, such
 // as `if ui.is_pressed(…)` or `if ui.every(…)`.
 pub fn Pages.show(edit self) {
-  TypeAhead.set_shows_board(false)  // until `show_game` says otherwise
+  TypeAhead.set_shows_board(false)  // until `CurrentGame.show` says otherwise
   ui.with_size((columns, rows) => {
-    if columns < picture.width or rows < page_parts.height {
-      ui.text(
-        "Make the terminal at least {picture.width} by {page_parts.height}, or press q to quit."
-      )
-      if ui.is_pressed(:char('q')) { ui.quit() }
-      return
-    }
+    if columns < picture.width or rows < page_parts.height { return show_too_small() }
+    centered(() => @show_page())
+    @handle_shared_keys()
 
-    ui.row(() => {
-      ui.spacer()
-      ui.column(width: :fixed(picture.width), () => @show_page())
-      ui.spacer()
-    })
+    // This comes after the page, so that a key that's dropped there isn't an answer.
+    if edit @current is some(current) { current.handle_answer() }
   })
 }
 
+fn show_too_small() {
+  ui.text("Make the terminal at least {picture.width} by {page_parts.height}, or press q to quit.")
+  if ui.is_pressed(:char('q')) { ui.quit() }
+}
+
+fn centered(page: fn()) {
+  ui.row(() => {
+    ui.spacer()
+    ui.column(width: :fixed(picture.width), page)
+    ui.spacer()
+  })
+}
+
+// Whether the page is the board or a look-back. The menu covers those, and the rules cover
+// anything.
+fn Pages.shows_game(self) -> Bool { not @is_menu_open and not @are_rules_open }
+
 fn Pages.show_page(edit self) {
-  if @shows_rules {
-    rules_page.draw(@asked)
-    if rules_page.handle_keys() is some(:close) { @shows_rules = false }
-  } else if not @shows_menu and edit @current is some(app) {
-    show_game(edit app, edit @look_back, edit @asked)
-    if ui.is_pressed(:char('n')) { @shows_menu = true }
+  if @shows_game() and edit @current is some(current) {
+    current.show()
+  } else if @are_rules_open {
+    @show_rules()
   } else {
-    can_resume = @current is not none
-    menu_page.draw(@choices, can_resume, @asked)
-    match menu_page.handle_keys(edit @choices, can_resume) {
-      some(:start_game) => @start_game()
-      some(:resume) => @shows_menu = false
-      none => {}
-    }
-  }
-
-  if ui.is_pressed(:char('?')) { @shows_rules = not @shows_rules }
-  if ui.is_pressed(:char('q')) {
-    if @current is some(app) and app.has_moved() { @asked = :quit } else { ui.quit() }
-  }
-
-  // This comes after the page, so that a key that's dropped there isn't an answer.
-  if @asked is some(asked) and question.answer() is some(is_yes) {
-    @asked = none
-    if is_yes {
-      match asked {
-        :quit => ui.quit()
-        :take_back(_) => @play_on()
-      }
-    }
+    @show_menu()
   }
 }
 
-fn show_game(edit app: App, edit open_look_back: LookBack?, edit asked: Question?) {
-  if edit open_look_back is some(look_back) {
-    board_page.drop_stale_keys()
-    look_back_page.draw(look_back, asked)
-    match look_back_page.handle_keys(edit look_back) {
-      some(:close) => open_look_back = none
-      some(:ask(question)) => asked = question
-      none => {}
-    }
+fn Pages.show_rules(edit self) {
+  rules_page.draw(@current?.asked)
+  if rules_page.handle_keys() is some(:close) { @are_rules_open = false }
+}
+
+fn Pages.show_menu(edit self) {
+  can_resume = @current is not none
+  menu_page.draw(@choices, can_resume, @current?.asked)
+  request = menu_page.handle_keys(edit @choices, can_resume) else return
+  match request {
+    :start_game => @start_game(App.new(@choices.army, @choices.level, @rng.next()))
+    :resume => @is_menu_open = false
+  }
+}
+
+fn Pages.start_game(edit self, take app: App) {
+  @current = CurrentGame { app }
+  @is_menu_open = false
+}
+
+fn CurrentGame.show(edit self) {
+  edit look_back = @look_back else return @show_board()
+  board_page.drop_stale_keys()
+  look_back_page.draw(look_back, @asked)
+  request = look_back_page.handle_keys(edit look_back) else return
+  match request {
+    :close => @look_back = none
+    :ask(question) => @asked = question
+  }
+}
+
+fn CurrentGame.show_board(edit self) {
+  TypeAhead.set_shows_board(true)
+
+  // This comes first, so that a key that's dropped doesn't cut the reply's slam short.
+  board_page.drop_stale_keys()
+  board_page.draw(@app, @asked)
+  board_page.handle_timers(edit @app, @asked)
+  if board_page.handle_keys(edit @app) is some(:look_back) {
+    @look_back = LookBack.new(@app.game, @app.player)
+  }
+}
+
+fn Pages.handle_shared_keys(edit self) {
+  if @shows_game() and ui.is_pressed(:char('n')) { @is_menu_open = true }
+  if ui.is_pressed(:char('?')) { @are_rules_open = not @are_rules_open }
+  if ui.is_pressed(:char('q')) { @quit_or_ask() }
+}
+
+fn Pages.quit_or_ask(edit self) {
+  if edit @current is some(current) and current.app.has_moved() {
+    current.asked = :quit
   } else {
-    TypeAhead.set_shows_board(true)
-
-    // This comes first, so that a key that's dropped doesn't cut the reply's slam short.
-    board_page.drop_stale_keys()
-    board_page.draw(app, asked)
-    board_page.handle_timers(edit app, asked)
-    if board_page.handle_keys(edit app) is some(:look_back) {
-      open_look_back = LookBack.new(app.game, app.player)
-    }
+    ui.quit()
   }
 }
 
-// Closes the look-back, and takes back the turns from the one that it showed.
-fn Pages.play_on(edit self) {
-  look_back = @look_back.take() else panic("only a look-back asks this")
-  edit app = @current else panic("a look-back is of a game")
-  app.take_back_to(look_back.played)
-}
-
-fn Pages.start_game(edit self) {
-  @current = App.new(@choices.army, @choices.level, @rng.next())
-  @look_back = none
-  @shows_menu = false
+fn CurrentGame.handle_answer(edit self) {
+  asked = @asked else return
+  is_yes = question.answer() else return
+  @asked = none
+  if not is_yes { return }
+  match asked {
+    :quit => ui.quit()
+    :play_on(kept, _) => {
+      @app.take_back_to(kept)
+      @look_back = none
+    }
+  }
 }

@@ -9,7 +9,9 @@ import ./type_ahead { Backlog }
 with TypeAhead = Backlog.new()
 
 pub fn pages_showing(app: App) -> Pages {
-  Pages { ..Pages.new(1), current: app, shows_menu: false }
+  var pages = Pages.new(1)
+  pages.start_game(app)
+  pages
 }
 
 test "the menu chooses the army and the opponent" {

@@ -32,6 +32,6 @@ pub fn Player.wait(edit self, time: Duration) -> Text {
   @press("")
 }
 
-pub fn Player.app(self) -> App { @pages.current else panic("a game has been started") }
+pub fn Player.app(self) -> App { @pages.current?.app else panic("a game has been started") }
 
 pub fn Player.game(self) -> Game { @app().game }

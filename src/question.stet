@@ -2,13 +2,14 @@
 import extra/term_ui as ui
 import extra/tui { Style }
 
-pub type Question = quit | take_back(turns: Size)
+// Playing on from an earlier turn keeps some turns, and takes back the rest.
+pub type Question = quit | play_on(kept: Size, taken_back: Size)
 
 fn Question.text(self) -> Text {
   match self {
     :quit => "Quit and lose this game? Press y to quit, or any other key to stay."
-    :take_back(turns) =>
-      "Take back {turns.with_noun("turn")}? Press y to play on, or any other key to stay."
+    :play_on(_, taken_back) =>
+      "Take back {taken_back.with_noun("turn")}? Press y to play on, or any other key to stay."
   }
 }
 
