@@ -1,17 +1,12 @@
 // The page on which a game is played: what it shows, and what each of its keys does.
 import extra/term_ui as ui
-import extra/tui { Style }
+import extra/tui { Key, Style }
 import ./app { App }
 import ./commentary
 import ./page_parts { bare_scene, draw_board, draw_title_bar, is_either_pressed, tone_style }
 import ./picture { Scene }
 import ./position { Position }
 import ./question { Question }
-import ./type_ahead { TypeAhead }
-
-// The opponent waits this long, so that its move is seen apart from the player's.
-const pause_before_reply = 450ms
-const frame_time = 45ms
 
 pub fn draw(app: App, asked: Question?) {
   if app.slam_frame is some(frame_number) and app.game.turns.last() is some(turn) {
@@ -71,24 +66,6 @@ fn scene(app: App) -> Scene {
   }
 }
 
-// Plays a slam out, and then has the opponent reply, unless it has to wait for an answer.
-pub fn handle_timers(edit app: App, asked: Question?) {
-  if app.slam_frame is not none {
-    if ui.every("slam", frame_time) { app.advance_slam(picture.slam_frames) }
-  } else if app.is_opponents_turn() and asked is none and ui.every("reply", pause_before_reply) {
-    TypeAhead.count_reply()
-    app.let_opponent_move()
-  }
-}
-
-// A key that could change the game is dropped if it was typed before the terminal had taken the
-// opponent's reply.
-pub fn drop_stale_keys() {
-  if TypeAhead.is_stale() {
-    ui.intercept_keys(event => event is :key(:enter | :char(' ' | 'd' | 'p'), _))
-  }
-}
-
 pub type Request = | look_back
 
 pub fn handle_keys(edit app: App) -> Request? {
@@ -100,18 +77,25 @@ pub fn handle_keys(edit app: App) -> Request? {
     })
   }
 
+  handle_move_keys(edit app)
   if is_either_pressed(:up, 'k') { app.move_cursor(-1, 0) }
   if is_either_pressed(:down, 'j') { app.move_cursor(1, 0) }
   if is_either_pressed(:left, 'h') { app.move_cursor(0, -1) }
   if is_either_pressed(:right, 'l') { app.move_cursor(0, 1) }
-  if is_either_pressed(:enter, ' ') { app.select() }
   if ui.is_pressed(:escape) { app.put_back() }
   if ui.is_pressed(:tab) { app.point_at_next() }
   if ui.is_pressed(:char('f')) { app.point_at(app.cursor.facing()) }
-  if ui.is_pressed(:char('d')) { app.swing_door() }
   if ui.is_pressed(:char('u')) { app.undo() }
   if ui.is_pressed(:char('c')) { app.ask_coach() }
-  if ui.is_pressed(:char('p')) { app.follow_coach() }
   if ui.is_pressed(:char('r')) { return :look_back }
   none
+}
+
+// Every key that can play a move has to be listed here, so that it's dropped if it's typed blind.
+pub const move_keys: List<Key> = [:enter, :char(' '), :char('d'), :char('p')]
+
+fn handle_move_keys(edit app: App) {
+  if is_either_pressed(:enter, ' ') { app.select() }
+  if ui.is_pressed(:char('d')) { app.swing_door() }
+  if ui.is_pressed(:char('p')) { app.follow_coach() }
 }

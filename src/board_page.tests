@@ -6,10 +6,11 @@ import ./game { Game }
 import ./games { continued, lost_siege, stalled_siege }
 import ./keys { down, left, right, up }
 import ./opponent { Level }
+import ./pages { frame_time, pause_before_reply }
 import ./players { player_at, player_in }
 import ./position { Move }
 import ./screens { flat_board, folded_board, squares_marked }
-import ./type_ahead { Backlog }
+import ./type_ahead { Backlog, TypeAhead }
 
 with TypeAhead = Backlog.new()
 

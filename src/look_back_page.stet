@@ -39,6 +39,8 @@ pub fn handle_keys(edit look_back: LookBack) -> Request? {
   if is_either_pressed(:down, 'j') { look_back.go_to_now() }
   if ui.is_pressed(:tab) { look_back.go_to_earlier_remark() }
   if is_either_pressed(:escape, 'r') { return :close }
+
+  // These two are among `board_page.move_keys`, so they're dropped here too if they're typed blind.
   if is_either_pressed(:enter, ' ') { return request_to_play_on(look_back) }
   none
 }

@@ -12,7 +12,11 @@ import ./page_parts
 import ./picture
 import ./question { Question }
 import ./rules_page
-import ./type_ahead { TypeAhead }
+import ./type_ahead { PageKind }
+
+// The opponent waits this long, so that its move is seen apart from the player's.
+pub const pause_before_reply = 450ms
+pub const frame_time = 45ms
 
 pub type Pages {
   choices: Choices = Choices {},
@@ -40,13 +44,12 @@ pub fn Pages.new(seed: u64) -> Pages { Pages { rng: random.new(seed) } }
 // This runs again after every key or timer, so a page may change things only inside a handler, such
 // as `if ui.is_pressed(…)` or `if ui.every(…)`.
 pub fn Pages.show(edit self) {
-  TypeAhead.set_shows_board(false)  // until `CurrentGame.show` says otherwise
   ui.with_size((columns, rows) => {
-    if columns < picture.width or rows < page_parts.height { return show_too_small() }
+    fits = columns >= picture.width and rows >= page_parts.height
+    type_ahead.drop_blind_moves(if fits { @page_kind() } else { :other }, board_page.move_keys)
+    if not fits { return show_too_small() }
     centered(() => @show_page())
     @handle_shared_keys()
-
-    // This comes after the page, so that a key that's dropped there isn't an answer.
     if edit @current is some(current) { current.handle_answer() }
   })
 }
@@ -67,6 +70,14 @@ fn centered(page: fn()) {
 // Whether the page is the board or a look-back. The menu covers those, and the rules cover
 // anything.
 fn Pages.shows_game(self) -> Bool { not @is_menu_open and not @are_rules_open }
+
+fn Pages.page_kind(self) -> PageKind {
+  if @shows_game() and @current is some(current) {
+    if current.look_back is none { :board } else { :look_back }
+  } else {
+    :other
+  }
+}
 
 fn Pages.show_page(edit self) {
   if @shows_game() and edit @current is some(current) {
@@ -100,7 +111,6 @@ fn Pages.start_game(edit self, take app: App) {
 
 fn CurrentGame.show(edit self) {
   edit look_back = @look_back else return @show_board()
-  board_page.drop_stale_keys()
   look_back_page.draw(look_back, @asked)
   request = look_back_page.handle_keys(edit look_back) else return
   match request {
@@ -110,14 +120,19 @@ fn CurrentGame.show(edit self) {
 }
 
 fn CurrentGame.show_board(edit self) {
-  TypeAhead.set_shows_board(true)
-
-  // This comes first, so that a key that's dropped doesn't cut the reply's slam short.
-  board_page.drop_stale_keys()
   board_page.draw(@app, @asked)
-  board_page.handle_timers(edit @app, @asked)
+  @handle_timers()
   if board_page.handle_keys(edit @app) is some(:look_back) {
     @look_back = LookBack.new(@app.game, @app.player)
+  }
+}
+
+// Plays a slam out, and then has the opponent reply.
+fn CurrentGame.handle_timers(edit self) {
+  if @app.slam_frame is not none {
+    if ui.every("slam", frame_time) { @app.advance_slam(picture.slam_frames) }
+  } else if @app.is_opponents_turn() and @asked is none {
+    if ui.every("reply", pause_before_reply) { type_ahead.let_opponent_reply(edit @app) }
   }
 }
 

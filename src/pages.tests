@@ -4,7 +4,7 @@ import ./games { continued, lost_siege, stalled_siege }
 import ./keys { down, left, right, up }
 import ./players { Player, player_in }
 import ./screens { flat_board, squares_marked }
-import ./type_ahead { Backlog }
+import ./type_ahead { Backlog, TypeAhead }
 
 with TypeAhead = Backlog.new()
 
