@@ -9,7 +9,7 @@ import ./opponent { Level }
 import ./pages { frame_time, pause_before_reply }
 import ./players { player_at, player_in }
 import ./position { Move }
-import ./screens { flat_board, folded_board, squares_marked }
+import ./screens { below_title, flat_board, folded_board, squares_marked, status }
 import ./type_ahead { Backlog, TypeAhead }
 
 with TypeAhead = Backlog.new()
@@ -59,8 +59,6 @@ test "a slam is played out before the opponent replies" {
   expect player.game().turns.size == 2
 }
 
-fn below_title(screen: Str) -> Str { screen.cut('\n').1 else panic("a screen has several lines") }
-
 test "the screen follows a slam by either side, from the board before it to the one after" {
   // The slam shoves the sachet onto the dish, so the opponent plays it too.
   before = board_of(["....T|s....", "..T..|..S.."])
@@ -81,12 +79,7 @@ test "the screen follows a slam by either side, from the board before it to the 
 }
 
 test "a slam later in the game is shown from the board that it began on" {
-  var game = Game.new()
-  for (from, to) in [("B1", "A1"), ("b1", "a1")] {
-    expect game.play(:step(square(from), square(to)))
-  }
-
-  var player = player_in(game)
+  var player = player_in(continued(Game.new(), ["B1-A1", "b1-a1"]))
   _ = player.press("d")
   expect player.app().slam_frame == 0
   for _ in 0..picture.slam_frames - 2 { _ = player.wait(frame_time) }
@@ -102,10 +95,8 @@ test "the cursor, the held piece and its targets are marked on their own squares
 }
 
 test "the lines below the board are about the latest move, from the player's side" {
-  var game = Game.new()
-  for move in [:step(square("B1"), square("A1")), Move.swing] { expect game.play(move) }
-  var player = player_in(game, :leftovers)
-  expect player.press("").lines().last_items(5).map(line => Text(line.trim()))[..4] == [
+  var player = player_in(continued(Game.new(), ["B1-A1", "swing"]), :leftovers)
+  expect status(player.press(""))[..4] == [
     "The Condiments are thinking…",
     "You slammed the door. Nothing budged.",
     "The door is shut (drawn unfolded). Pieces can cross. It can't open this turn.",

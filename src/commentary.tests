@@ -1,6 +1,6 @@
 import random
 import ./diagrams { board_of, square }
-import ./games { after_shuffling, played }
+import ./games { after_shuffling, played, step }
 import ./position { Victory }
 
 fn slam_of(lines: [Str]) -> Turn {
@@ -42,10 +42,10 @@ test "a slam is reported with what it did" {
 
 test "a step and a crossing are reported by their squares" {
   before = Position { board: board_of(["....T|....."]), is_shut: true }
-  walk = Turn { before, move: :step(square("A1"), square("B1")) }
+  walk = Turn { before, move: step("A1", "B1") }
   expect last_move(walk, :condiments) == "You moved the ketchup from A1 to B1."
   expect trail(walk) == [square("A1"), square("B1")]
-  expect last_move(Turn { before, move: :step(square("A1"), square("a1")) }, :leftovers)
+  expect last_move(Turn { before, move: step("A1", "a1") }, :leftovers)
     == "They crossed with the ketchup from A1 to a1."
   expect last_move(Turn { before, move: :swing }, :leftovers) == "They opened the door."
 }
@@ -151,7 +151,7 @@ test "a hint names a swing by what it would do" {
 }
 
 test "a fridge square stays in lowercase at the start of a sentence" {
-  expect hint(:hold_out(:step(square("b1"), square("a1"))), Game.new(Position { turn: :leftovers }))
+  expect hint(:hold_out(step("b1", "a1")), Game.new(Position { turn: :leftovers }))
     == "No move is safe. b1 to a1 holds out longest. Press p to play it."
 }
 
@@ -180,7 +180,7 @@ test "a slip names a safe swing by what it would have done" {
 }
 
 test "each remark has its words" {
-  (start, move) = (Position {}, Move.step(square("B2"), square("C3")))
+  (start, move) = (Position {}, step("B2", "C3"))
   expect remark(:missed_win(Win { turns: 2, move }), start)
     == "A missed win. You could win in 2: B2 to C3."
   expect remark(:slip(2, move), start) == "A slip. They can then win in 2. Safe was B2 to C3."

@@ -1,8 +1,7 @@
 import random
 import ./board { Army, Board, Piece, Square, squares }
 import ./diagrams { board_of, square }
-
-fn step(from: Str, to: Str) -> Move { :step(square(from), square(to)) }
+import ./games { step }
 
 test "neither player can move the door straight after the other" {
   var game = Game.new()

@@ -5,7 +5,8 @@ import tasks
 import unix { FakeTerminal }
 import extra/tui
 import ./board { Board }
-import ./screens { flat_board }
+import ./keys { KeyNumber, game_keys, keys_numbered }
+import ./screens { below_title, flat_board }
 
 with Env = FakeEnv.new(),
   Log = FakeLog.new(),
@@ -99,15 +100,9 @@ test "Esc and a key that arrives with it both count" {
   expect screen.contains(each("Your turn.", "B3: Your soy sachet"))
 }
 
-// Every key that does something, apart from q, after which there's no screen to compare.
-const keys: List<Text> = [
-  "\x1b", "\r", " ", "\t", "\x1b[A", "\x1b[B", "\x1b[C", "\x1b[D", "h", "j", "k", "l", "f", "d",
-  "u", "n", "?", "a", "o", "c", "r", "p", "y",
-]
-
 test "two keys do the same whether they arrive together or apart" {
   run_as_written()
-  (first, second) = (each(keys), each(keys))
+  (first, second) = (each(game_keys), each(game_keys))
   pick_up_a_piece = "\r\r"
   expect screen_after([(1s, pick_up_a_piece), (2s, "{first}{second}")])
     == screen_after([(1s, pick_up_a_piece), (1.9s, first), (2s, second)])
@@ -150,7 +145,7 @@ test "an undo or a new game during the search leaves no reply, and no move after
   run_as_written()
   typed = each("u", "n\r", "ud", "n\rd", "up", "n\rp")
   screen = screen_after([(1s, opening), (in_search, typed), (5s, "")])
-  expect flat_board(screen.cut('\n').1 else panic("it has a title")) == Board.start()
+  expect flat_board(below_title(screen)) == Board.start()
   expect screen.contains("Your turn.") and screen.contains("The door is open. Shutting it")
   expect not screen.contains("They ")
 }
@@ -162,8 +157,6 @@ test "a look-back that's opened during the search doesn't play on until a fresh 
   screen = screen_after([(1s, opening), (in_search, "rk{key}"), (after_reply, "{key}y"), (3s, "")])
   expect screen.contains("Your turn.") and not screen.contains("They ")
 }
-
-type KeyNumber = Int where 0 <= it < keys.size
 
 // The keys that are left without Enter, Space, d and p on the board, where they start, or in a
 // look-back.
@@ -190,7 +183,7 @@ test "keys typed during the search make no move, and otherwise do what they woul
   run_as_written()
   set_time_limit(120s)
   start = each("\r\rh\r", "a\r")  // The opponent either answers a move, or opens.
-  typed = numbers.map(number => keys[number])
+  typed = keys_numbered(numbers)
 
   // They come either in the read before the search, or after that and before the reply is drawn.
   arrival = each(in_search, in_search + 3ms)
@@ -244,7 +237,7 @@ test "a key that's dropped doesn't answer a question, and any other does" {
 test "an undo while the reply is held up goes back to the start, and no reply follows" {
   run_as_written()
   screen = screen_after_stall([(1s, each_opening()), (in_stall, "u"), (9s, "")])
-  expect flat_board(screen.cut('\n').1 else panic("it has a title")) == Board.start()
+  expect flat_board(below_title(screen)) == Board.start()
   expect screen.contains("Your turn.") and not screen.contains("They ")
 }
 
@@ -255,7 +248,7 @@ test "keys typed while the reply is held up make no move, and otherwise do what 
   run_as_written()
   set_time_limit(120s)
   start = each("\r\rh\r", "a\r")
-  typed = numbers.map(number => keys[number])
+  typed = keys_numbered(numbers)
 
   // The frame that's stuck is either the reply's, or one from before it.
   early = each("", "j")
@@ -292,8 +285,8 @@ test "whatever keeps the reply from the terminal, no keys play a move until it h
   // The opponent opens, and all the keys from 3s on are typed during the second stall.
   stalls = [Stall { from: 1.1s, until: 2.5s }, Stall { from: 2.5s + holdup.gap, until: 6s }]
   to_board_and_move = "\x1b{each("d", "p", "\t\r\t\r")}"
-  first = before.map(number => keys[number]).join("") + to_board_and_move
-  second = later.map(number => keys[number]).join("")
+  first = keys_numbered(before).join("") + to_board_and_move
+  second = keys_numbered(later).join("")
   typed = [(1s, "a\r"), (holdup.time, holdup.typed), (3s, first[..]), (4s, second[..]), (7s, "")]
   app = pages_after(typed, seed, stalls).current?.app else panic("a game was started")
   expect app.game.turns.all(turn => turn.before.turn != app.player)

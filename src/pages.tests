@@ -1,9 +1,9 @@
 import ./diagrams { square }
 import ./game { Game }
 import ./games { continued, lost_siege, stalled_siege }
-import ./keys { down, left, right, up }
+import ./keys { KeyNumber, down, game_keys, left, right, up }
 import ./players { Player, player_in }
-import ./screens { flat_board, squares_marked }
+import ./screens { below_title, flat_board, squares_marked, status }
 import ./type_ahead { Backlog, TypeAhead }
 
 with TypeAhead = Backlog.new()
@@ -107,11 +107,8 @@ test "no keys cut a line short or crash the screen" (seed: u32) {
   }
 }
 
-// The five lines below the board.
-fn status(screen: Str) -> List<Text> { screen.lines()[19..24].map(line => Text(line.trim())) }
-
 fn shows_board_of(screen: Str, game: Game) -> Bool {
-  flat_board(screen.cut('\n').1 else panic("it has a title")) == game.position.board
+  flat_board(below_title(screen)) == game.position.board
 }
 
 test "the board's help line and the rules give c and r, and a finished game points to r" {
@@ -190,7 +187,7 @@ test "the same position had no safe move before it could draw" {
 
 // A Session's text has no colors.
 fn last_move_marks(screen: Str) -> List<Text> {
-  squares_marked(screen.cut('\n').1 else panic("it has a title"), '*').map(at => at.name())
+  squares_marked(below_title(screen), '*').map(at => at.name())
 }
 
 test "the last move's squares are marked, with a hint up, under the cursor and in a look-back" {
@@ -409,32 +406,10 @@ fn play_a_round(edit player: Player) {
   _ = player.wait(1s)
 }
 
-// The keys that do something without a question, apart from q and the letters for arrows.
-const all_keys: List<Text> = [
-  "\x1b",
-  "\r",
-  " ",
-  "\t",
-  up,
-  down,
-  left,
-  right,
-  "f",
-  "d",
-  "u",
-  "n",
-  "?",
-  "a",
-  "o",
-  "c",
-  "r",
-  "p",
-]
-
-type KeyNumber = Int where 0 <= it < all_keys.size
+type Refusal = KeyNumber where game_keys[it] != "y"
 
 // After the question is turned down with `refusal`, both players press `key`, and may wait.
-data Step { refusal: KeyNumber, key: KeyNumber, waits: Bool }
+data Step { refusal: Refusal, key: KeyNumber, waits: Bool }
 
 test "a question that's turned down leaves everything as it was, including the replies" (
   steps: [Step; 6],
@@ -451,10 +426,10 @@ test "a question that's turned down leaves everything as it was, including the r
       if not would_ask { continue }
       expect asked.press(asking).contains("or any other key to stay.")
       _ = asked.wait(1s)
-      expect asked.press(all_keys[step.refusal]) == screen and asked.game() == plain.game()
+      expect asked.press(game_keys[step.refusal]) == screen and asked.game() == plain.game()
     }
 
-    expect asked.press(all_keys[step.key]) == plain.press(all_keys[step.key])
+    expect asked.press(game_keys[step.key]) == plain.press(game_keys[step.key])
     if step.waits { expect asked.wait(1s) == plain.wait(1s) }
   }
 }
@@ -477,7 +452,7 @@ test "a held piece with nowhere to go has no dots, and Enter puts it back" {
   _ = player.press("hhh\rl\r")
   _ = player.wait(1s)
   screen = player.press("lk\r")
-  expect squares_marked(screen.cut('\n').1 else panic("it has a title"), '▲') == [square("C1")]
+  expect squares_marked(below_title(screen), '▲') == [square("C1")]
   expect not screen.contains("●") and player.press("\t") == screen
   expect not player.press("\r").contains("▲") and player.app().held is none
 }

@@ -2,6 +2,7 @@ import colors { ColorSupport }
 import extra/tui { Run }
 import ./contrast { contrast, inks, runs_shown }
 import ./diagrams { board_of, square }
+import ./games { step }
 import ./screens { flat_board, folded_board, squares_marked, warning_at }
 
 fn drawn(scene: Scene) -> Text {
@@ -93,7 +94,7 @@ test "the pieces and dots can be read when the sachet on B2 is picked up" {
 }
 
 test "a ketchup that has just moved can be read with the door shut" {
-  position = Position { is_shut: true }.after(:step(square("E2"), square("D2")))
+  position = Position { is_shut: true }.after(step("E2", "D2"))
   scene = Scene { position, trail: [square("E2"), square("D2")] }
   expect too_faint(runs_of(scene, each(:ansi16, :ansi256))) == []
 }

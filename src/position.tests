@@ -1,6 +1,5 @@
 import ./diagrams { board_of, square }
-
-fn step(from: Str, to: Str) -> Move { :step(square(from), square(to)) }
+import ./games { step }
 
 fn targets(position: Position, from: Str) -> List<Text> {
   position.moves()

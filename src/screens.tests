@@ -1,6 +1,12 @@
-// Reads a board back from the text of a picture, for tests. The rows and columns are worked out
+// Reads a board back from the text of a screen, for tests. The rows and columns are worked out
 // afresh here, so that a slip in src/picture.stet doesn't move them too.
 import ./board { Board, Piece, Square, squares }
+
+// The picture of the board, and whatever follows it.
+pub fn below_title(screen: Str) -> Str { screen.cut('\n').1 else panic("a screen has a title") }
+
+// The five lines below the board.
+pub fn status(screen: Str) -> List<Text> { screen.lines()[19..24].map(line => Text(line.trim())) }
 
 // A piece is known by its bottom row.
 table piece_shown(base: Str) -> Piece? {
