@@ -3,12 +3,13 @@ import ./board { Army, Board, Piece, Square }
 import ./coach
 import ./diagrams { board_of, square }
 import ./game { Game }
-import ./games { continued, lost_siege, stalled_siege }
-import ./keys { down, left, right, up }
+import ./games { continued, lost_siege, stalled_siege, step }
+import ./keys {
+  down, enter, escape, keys_to_move, left, move_this_piece, right, space, spare_key, tab, up,
+}
 import ./opponent { Level }
 import ./pages { frame_time, pause_before_reply }
 import ./players { player_at, player_in }
-import ./position { Move }
 import ./screens { below_title, flat_board, folded_board, squares_marked, status }
 import ./type_ahead { Backlog, TypeAhead }
 
@@ -22,8 +23,8 @@ test "arrows and hjkl move the cursor, and f jumps to the facing square" {
 
 test "a move is played by keys, and answered after a pause" {
   var player = player_in(Game.new())
-  expect player.press("\r").count("●") == 5
-  _ = player.press(each("l ", "\t\r"))
+  expect player.press(enter).count("●") == 5
+  _ = player.press(each("l{space}", "{tab}{enter}"))
   expect player.game().turns.size == 1
   _ = player.wait(pause_before_reply)
   expect player.game().turns.size == 2
@@ -33,7 +34,7 @@ test "a move is played by keys, and answered after a pause" {
 
 test "Escape puts a piece back" {
   var player = player_in(Game.new())
-  expect not player.press("\r\x1b").contains("●")
+  expect not player.press("{enter}{escape}").contains("●")
 }
 
 test "d shuts the door, and a second d doesn't open it" {
@@ -45,7 +46,8 @@ test "the screen says what happened, and whose turn it is" {
   var player = player_in(Game.new())
   expect player.press("").contains("Condiments (you) 7 : 7 Leftovers (Mild)")
   _ = player.press("d")
-  expect player.press("x").contains(each("You slammed the door.", "The Leftovers are thinking"))
+  expect player.press(spare_key)
+    .contains(each("You slammed the door.", "The Leftovers are thinking"))
 }
 
 test "a slam is played out before the opponent replies" {
@@ -88,7 +90,8 @@ test "a slam later in the game is shown from the board that it began on" {
 
 test "the cursor, the held piece and its targets are marked on their own squares" {
   var player = player_in(Game.new())
-  screen = player.press("kh\rjj")
+  _ = player.pick_up("C1")
+  screen = player.point_at("C3")
   expect squares_marked(below_title(screen), '┏') == [square("C3")]
   expect squares_marked(below_title(screen), '▲') == [square("C1")]
   expect squares_marked(below_title(screen), '●') == [square("D2")]
@@ -109,33 +112,13 @@ test "a finished game shows no cursor, and no warning of shoves" {
   board = board_of(["M....|....s", ".....|...S."])
   var player = player_in(Game.new(Position { board }))
   expect player.press("").contains(each("┏", "✗"))
-  screen = player.press("fll\rl\r")
+  screen = player.play(step("d2", "e2"))
   expect screen.contains("You win!") and not screen.contains("┏") and not screen.contains("✗")
 }
 
 test "a key during a slam skips it, and still counts" {
   var player = player_in(Game.new())
   expect player.press("dj").contains("B3: Your soy sachet")
-}
-
-fn screen_column(at: Square) -> Int {
-  if at.half is :door { -1 - at.slot } else { at.slot }
-}
-
-fn keys_between(from: Square, to: Square) -> Text {
-  across = screen_column(to) - screen_column(from)
-  shelves = to.shelf - from.shelf
-  "l".repeat(max(across, 0))
-    + "h".repeat(max(-across, 0))
-    + "j".repeat(max(shelves, 0))
-    + "k".repeat(max(-shelves, 0))
-}
-
-fn keys_to_play(move: Move, cursor: Square) -> Text {
-  match move {
-    :swing => "d"
-    :step(from, to) => "{keys_between(cursor, from)}\r{keys_between(from, to)}\r"
-  }
 }
 
 test "a good player wins a whole game by keys, with either army" {
@@ -145,32 +128,32 @@ test "a good player wins a whole game by keys, with either army" {
   while player.game().outcome() is none {
     if player.app().is_players_turn() {
       move = opponent.choose(player.game(), :tangy, edit rng) else panic("it has a move")
-      _ = player.press(keys_to_play(move, player.app().cursor))
+      _ = player.play(move)
       expect not player.app().is_players_turn()
     } else {
-      _ = player.press("x")  // This skips a slam.
+      _ = player.press(spare_key)  // This skips a slam.
       _ = player.wait(pause_before_reply)
       expect not player.app().is_opponents_turn()
     }
   }
 
-  expect player.press("x").contains("You win!")
+  expect player.press(spare_key).contains("You win!")
 }
 
 test "the opponent replies to a move that was typed ahead, after an undo" {
   var player = player_in(Game.new())
-  _ = player.press("\rl\r")
+  _ = player.play(step("B2", "A2"))
   player.session.advance(pause_before_reply - 1ms)
-  _ = player.press("uh\rl\r")
+  _ = player.press("u" + keys_to_move("B2", "A2", cursor: "A2"))
   _ = player.wait(pause_before_reply)
   expect player.game().turns.size == 2
 }
 
 test "a move typed during the search isn't played, even after an undo" {
   var player = player_in(Game.new())
-  _ = player.press("\rl\r")
+  _ = player.play(step("B2", "A2"))
   player.session.advance(pause_before_reply)
-  _ = player.press("uh\rl\r")
+  _ = player.press("u" + keys_to_move("B2", "A2", cursor: "A2"))
   expect player.game().turns.is_empty() and player.app().held is none
 }
 
@@ -179,24 +162,22 @@ test "a key that's dropped doesn't cut the opponent's slam short" {
   var player = player_in(game, :leftovers)
   _ = player.press("")
   player.session.advance(pause_before_reply)
-  _ = player.press(each("\r", " ", "d", "p"))
+  _ = player.press(each(enter, space, "d", "p"))
   expect player.app().slam_frame == 0
 }
 
 const threat = "Careful! They threaten to win on their next turn."
 
-// These keys pick up the piece on B4, and try to put it on e4.
-const too_far = "jj\rllllll\r"
-
 test "a refusal and the warning are on the screen together" {
   board = board_of([".s...|.....", ".....|.....", ".....|.....", "...S.|....."])
   var player = player_in(Game.new(Position { board, is_shut: true }))
-  expect player.press(too_far).contains(each("That piece doesn't move that way.", threat, "q quit"))
+  expect player.play(step("B4", "e4"))
+    .contains(each("That piece doesn't move that way.", threat, "q quit"))
 }
 
 test "a refusal brings no warning if there's no threat" {
   var player = player_in(Game.new(Position {}))
-  screen = player.press(too_far)
+  screen = player.play(step("B4", "e4"))
   expect screen.contains("That piece doesn't move that way.") and not screen.contains("Careful!")
   expect screen.contains("e4: Empty")
 }
@@ -236,7 +217,7 @@ test "whatever the player tries, a threat and any refusal are both on the screen
 
 test "c suggests a safe move, puts back a held piece, and points at the one that it names" {
   var player = player_in(lost_siege(6))
-  _ = player.press(each("", "jj\r"))
+  if each(false, true) { _ = player.pick_up("B4") }
   screen = player.press("c")
   expect screen.contains("Try C1 to D2.") and player.app().cursor == square("C1")
     or screen.contains("Try E3 to E2.") and player.app().cursor == square("E3")
@@ -248,7 +229,7 @@ test "a hint, a refusal and the warning are on the screen together" {
   var player = player_in(lost_siege(8))
   hint = "No move is safe. E3 to E2 holds out longest."
   expect player.press("c").contains(hint)
-  screen = player.press("lllj\rllllll\r")
+  screen = player.play(step("B4", "e4"))
   expect player.app().held == square("B4") and player.app().cursor == square("e4")
   expect screen.contains(each(hint, "That piece doesn't move that way.", threat, "q quit"))
 }
@@ -273,7 +254,7 @@ test "c suggests a slam that takes both dishes if nothing else is safe, and says
   board = board_of([".....|.....", ".ts..|..tM.", ".s...|....."])
   var player = player_in(Game.new(Position { board }))
   expect player.press("c").contains("Try shutting the door. It draws the game. Press p to play it.")
-  expect player.press("px").contains("A draw. That slam took both dishes.")
+  expect player.press("p{spare_key}").contains("A draw. That slam took both dishes.")
 }
 
 test "a hint that doesn't draw says nothing of it" {
@@ -290,8 +271,8 @@ test "the advice is the same at every level, whatever the opponent's luck" {
 test "a hint stays until the game changes" {
   var player = player_in(lost_siege(6))
   _ = player.press("c")
-  expect player.press(each("hjf", "\t", "\r", "\r\x1b", "d")).contains("Try ")
-  expect not player.press(each("c\r\t\r", "u")).contains("Try ")
+  expect player.press(each("hjf", tab, enter, "{enter}{escape}", "d")).contains("Try ")
+  expect not player.press(each("c{move_this_piece}", "u")).contains("Try ")
   expect player.game() != lost_siege(6)
 }
 
@@ -318,7 +299,8 @@ test "p plays a win with no hint showing, and u takes it back" {
 test "p puts a held piece back, and ends the hint and the refusal" {
   var player = player_in(lost_siege(8))
   mark = each("holds out longest", "That piece doesn't move that way.", "▲")
-  expect player.press("clllj\rllllll\r").contains(mark)
+  _ = player.press("c")
+  expect player.play(step("B4", "e4")).contains(mark)
   expect player.app().held == square("B4") and player.app().cursor == square("e4")
 
   expect not player.press("p").contains(mark)
@@ -375,12 +357,12 @@ test "a game with p goes just as one in which each hint is played by hand" {
   while by_hand.game().outcome() is none {
     if by_hand.app().is_players_turn() {
       // By turns, p comes alone, after a hint and with a piece in hand.
-      keys = ["p", "cp", "\t\rp"][by_hand.game().turns.size % 3]
+      keys = ["p", "cp", "{tab}{enter}p"][by_hand.game().turns.size % 3]
       _ = by_hand.press("{keys.trim_suffix("p")}c")
       move = by_hand.app().hint?.move() else panic("c gives a hint")
-      expect by_p.press(keys) == by_hand.press(keys_to_play(move, by_hand.app().cursor))
+      expect by_p.press(keys) == by_hand.play(move)
     } else {
-      expect by_p.press("x") == by_hand.press("x")  // This skips a slam.
+      expect by_p.press(spare_key) == by_hand.press(spare_key)  // This skips a slam.
       expect by_p.wait(pause_before_reply) == by_hand.wait(pause_before_reply)
     }
 

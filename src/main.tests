@@ -5,7 +5,11 @@ import tasks
 import unix { FakeTerminal }
 import extra/tui
 import ./board { Board }
-import ./keys { KeyNumber, game_keys, keys_numbered }
+import ./keys {
+  KeyNumber, ctrl_c, ctrl_l, enter, escape, game_keys, keys_numbered, keys_to_move,
+  look_back_to_start, move_next_piece, space, spare_key, start_and_move, start_as_condiments,
+  start_as_leftovers,
+}
 import ./screens { below_title, flat_board }
 
 with Env = FakeEnv.new(),
@@ -18,7 +22,7 @@ with Env = FakeEnv.new(),
 test "q quits, and the terminal is put back" {
   // If the q were lost, the program would rightly keep running.
   run_as_written()
-  Stdin.after(1s, "\r")
+  Stdin.after(1s, start_as_condiments)
   Stdin.after(2s, "q")
   expect main() == 0 and Terminal.mode is :normal
   expect Stdout.out.contains("BUTTER")
@@ -26,7 +30,7 @@ test "q quits, and the terminal is put back" {
 
 test "after a move, it takes q and then y to quit" {
   run_as_written()
-  Stdin.after(1s, "\r\rh\rqqq")
+  Stdin.after(1s, "{start_and_move}qqq")
   Stdin.after(2s, "y")
   expect main() == 0 and Terminal.mode is :normal
   expect Stdin.scheduled.is_empty()
@@ -34,8 +38,8 @@ test "after a move, it takes q and then y to quit" {
 
 test "Ctrl-C isn't a success, and never asks" {
   run_as_written()
-  Stdin.after(1s, each("", "\r\rh\r", "\r\rh\rq"))
-  Stdin.after(2s, "\x03")
+  Stdin.after(1s, each("", start_and_move, "{start_and_move}q"))
+  Stdin.after(2s, ctrl_c)
   expect main() == 130
 }
 
@@ -71,10 +75,10 @@ StallingOutput is Stdout {
 
 // Types each text at its time and then Ctrl-C. The opponent has the same luck whenever it has the
 // same seed.
-fn pages_after(typed: [(Duration, Str)], seed: u64, stalls: [Stall]) -> Pages {
+fn pages_after(typed: [(Duration, Text)], seed: u64, stalls: [Stall]) -> Pages {
   for (time, text) in typed { Stdin.after(time, text) }
   (last_time, _) = typed.last() else panic("something is typed")
-  Stdin.after(last_time + 100ms, "\x03")
+  Stdin.after(last_time + 100ms, ctrl_c)
   var pages = Pages.new(seed)
   with Stdout = StallingOutput { start: Clock.monotonic(), stalls } {
     expect run_on_screen(edit pages) == :interrupted
@@ -84,7 +88,7 @@ fn pages_after(typed: [(Duration, Str)], seed: u64, stalls: [Stall]) -> Pages {
 }
 
 // What the terminal showed last.
-fn screen_after(typed: [(Duration, Str)], seed: u64 = 1, stalls: [Stall] = []) -> Text {
+fn screen_after(typed: [(Duration, Text)], seed: u64 = 1, stalls: [Stall] = []) -> Text {
   Stdout.out.clear()
   _ = pages_after(typed, seed, stalls)
   var screen = tui.Pane.new(80, 24, 0)
@@ -93,23 +97,24 @@ fn screen_after(typed: [(Duration, Str)], seed: u64 = 1, stalls: [Stall] = []) -
   screen.frame(0).text()
 }
 
+const start_and_pick_up = start_as_condiments + enter
+
 // Keys arrive like this if they're typed quickly, or while the opponent searches.
 test "Esc and a key that arrives with it both count" {
   run_as_written()
-  screen = screen_after([(1s, "\r\r"), (2s, "\x1bj")])
+  screen = screen_after([(1s, start_and_pick_up), (2s, "{escape}j")])
   expect screen.contains(each("Your turn.", "B3: Your soy sachet"))
 }
 
 test "two keys do the same whether they arrive together or apart" {
   run_as_written()
   (first, second) = (each(game_keys), each(game_keys))
-  pick_up_a_piece = "\r\r"
-  expect screen_after([(1s, pick_up_a_piece), (2s, "{first}{second}")])
-    == screen_after([(1s, pick_up_a_piece), (1.9s, first), (2s, second)])
+  expect screen_after([(1s, start_and_pick_up), (2s, "{first}{second}")])
+    == screen_after([(1s, start_and_pick_up), (1.9s, first), (2s, second)])
 }
 
 // These keys, typed at 1s, start a game as the condiments against Fiery, and move B2 to C2.
-const opening = "oo\r\rh\r"
+const opening = "oo{start_and_move}"
 
 // The search begins after a pause, and takes no simulated time. So keys that arrive as it begins
 // are waiting when it ends, like those that a person types during it.
@@ -121,29 +126,30 @@ test "d typed during the search swings nothing, and a fresh d does at once" {
   replied = screen_after([(1s, opening), (in_search, "")])
   expect replied.contains("Your turn.") and replied.contains("They moved")
   expect screen_after([(1s, opening), (in_search, "d")]) == replied
-  expect screen_after([(1s, opening), (in_search, "d"), (after_reply, "dx")])
+  expect screen_after([(1s, opening), (in_search, "d"), (after_reply, "d{spare_key}")])
     .contains("You slammed the door.")
 }
 
 test "p typed during the opponent's turn plays nothing, and a fresh p does at once" {
   run_as_written()
-  start = "\rp"
+  start = start_as_condiments + "p"
   replied = screen_after([(1s, start), (3s, "")])
   expect replied.contains("Your turn.") and replied.contains("They ")
   expect screen_after([(1s, start), (each(1s, 1.2s, in_search), "p"), (3s, "")]) == replied
-  expect screen_after([(1s, start), (in_search, "p"), (after_reply, "px")]).contains("thinking")
+  expect screen_after([(1s, start), (in_search, "p"), (after_reply, "p{spare_key}")])
+    .contains("thinking")
 }
 
 test "a whole move typed during the search only moves the cursor" {
   run_as_written()
-  screen = screen_after([(1s, opening), (in_search, "lj\rh\r")])
+  screen = screen_after([(1s, opening), (in_search, keys_to_move("B3", "C3", cursor: "C2"))])
   expect screen.contains("Your turn.") and screen.contains("They moved")
   expect screen.contains("C3: Empty") and not screen.contains("▲")
 }
 
 test "an undo or a new game during the search leaves no reply, and no move after it counts" {
   run_as_written()
-  typed = each("u", "n\r", "ud", "n\rd", "up", "n\rp")
+  typed = each("u", "n{enter}", "ud", "n{enter}d", "up", "n{enter}p")
   screen = screen_after([(1s, opening), (in_search, typed), (5s, "")])
   expect flat_board(below_title(screen)) == Board.start()
   expect screen.contains("Your turn.") and screen.contains("The door is open. Shutting it")
@@ -152,9 +158,15 @@ test "an undo or a new game during the search leaves no reply, and no move after
 
 test "a look-back that's opened during the search doesn't play on until a fresh key says so" {
   run_as_written()
-  key = each("\r", " ")
-  expect screen_after([(1s, opening), (in_search, "rk{key}y"), (3s, "")]).contains("Turn 1 of 2")
-  screen = screen_after([(1s, opening), (in_search, "rk{key}"), (after_reply, "{key}y"), (3s, "")])
+  key = each(enter, space)
+  expect screen_after([(1s, opening), (in_search, "{look_back_to_start}{key}y"), (3s, "")])
+    .contains("Turn 1 of 2")
+  screen = screen_after([
+    (1s, opening),
+    (in_search, "{look_back_to_start}{key}"),
+    (after_reply, "{key}y"),
+    (3s, ""),
+  ])
   expect screen.contains("Your turn.") and not screen.contains("They ")
 }
 
@@ -163,13 +175,13 @@ test "a look-back that's opened during the search doesn't play on until a fresh 
 fn without_moves(typed: [Text]) -> Text {
   var kept = "", in_menu = false, in_rules = false
   for key in typed {
-    if in_menu or in_rules or key is not "\r" | " " | "d" | "p" { kept.add(key) }
+    if in_menu or in_rules or not [enter, space, "d", "p"].has(key) { kept.add(key) }
     if key == "?" {
       in_rules = not in_rules
     } else if in_rules {
-      in_rules = key != "\x1b"
+      in_rules = key != escape
     } else {
-      in_menu = if in_menu { key is not "\r" | " " | "\x1b" } else { key == "n" }
+      in_menu = if in_menu { not [enter, space, escape].has(key) } else { key == "n" }
     }
   }
 
@@ -182,7 +194,9 @@ test "keys typed during the search make no move, and otherwise do what they woul
 ) {
   run_as_written()
   set_time_limit(120s)
-  start = each("\r\rh\r", "a\r")  // The opponent either answers a move, or opens.
+
+  // The opponent either answers a move, or opens.
+  start = each(start_and_move, start_as_leftovers)
   typed = keys_numbered(numbers)
 
   // They come either in the read before the search, or after that and before the reply is drawn.
@@ -194,9 +208,9 @@ test "keys typed during the search make no move, and otherwise do what they woul
 test "no move is played from behind more input than one read returns" {
   run_as_written()
   set_time_limit(120s)
-  junk = each("x", "\x1b[<64;5;5M").repeat(5000)  // The second is the mouse's wheel.
-  expect screen_after([(1s, "a\r"), (in_search, "{junk}dj"), (3s, "")])
-    == screen_after([(1s, "a\r"), (3s, "j")])
+  junk = each(spare_key, "\x1b[<64;5;5M").repeat(5000)  // The second is the mouse's wheel.
+  expect screen_after([(1s, start_as_leftovers), (in_search, "{junk}dj"), (3s, "")])
+    == screen_after([(1s, start_as_leftovers), (3s, "j")])
 }
 
 // The output stops 0.1 s after a move that's typed at 1s, and goes again 2.5 s later.
@@ -204,32 +218,35 @@ const long_stall = Stall { from: 1.1s, until: 3.6s }
 const in_stall = 3.1s
 const after_stall = long_stall.until + 20ms
 
-fn screen_after_stall(typed: [(Duration, Str)]) -> Text {
+fn screen_after_stall(typed: [(Duration, Text)]) -> Text {
   screen_after(typed, stalls: [long_stall])
 }
 
 // These keys start a game as the condiments at each level, and move B2 to C2.
-fn each_opening() -> Text { "{each("", "o", "oo")}\r\rh\r" }
+fn each_opening() -> Text { "{each("", "o", "oo")}{start_and_move}" }
 
 test "d or p typed while the reply is held up plays nothing, and a fresh p does at once" {
   run_as_written()
   (start, key) = (each_opening(), each("d", "p"))
-  expect screen_after_stall([(1s, start), (in_stall, key), (6s, "rk")]).contains("Turn 1 of 2")
-  expect screen_after_stall([(1s, start), (in_stall, key), (after_stall, "prk")])
+  expect screen_after_stall([(1s, start), (in_stall, key), (6s, look_back_to_start)])
+    .contains("Turn 1 of 2")
+  expect screen_after_stall([(1s, start), (in_stall, key), (after_stall, "p{look_back_to_start}")])
     .contains("Turn 1 of 3")
 }
 
 test "a whole move typed while the reply is held up only moves the cursor" {
   run_as_written()
   start = each_opening()
-  screen = screen_after_stall([(1s, start), (in_stall, "\rl\r"), (6s, "")])
+  screen =
+    screen_after_stall([(1s, start), (in_stall, keys_to_move("C2", "B2", cursor: "C2")), (6s, "")])
   expect screen.contains("Your turn.") and screen.contains("B2: Empty") and not screen.contains("▲")
   expect screen == screen_after([(1s, start), (6s, "l")])
 }
 
 test "a key that's dropped doesn't answer a question, and any other does" {
   run_as_written()
-  (typed, is_asking) = each(("qd", true), ("qp\r ", true), ("qdx", false), ("qdq", false))
+  (typed, is_asking) =
+    each(("qd", true), ("qp{enter}{space}", true), ("qd{spare_key}", false), ("qdq", false))
   screen = screen_after_stall([(1s, opening), (each(in_search, in_stall), typed), (6s, "")])
   expect screen.contains("Your turn.") and screen.contains("Quit and lose this game?") == is_asking
 }
@@ -247,7 +264,7 @@ test "keys typed while the reply is held up make no move, and otherwise do what 
 ) {
   run_as_written()
   set_time_limit(120s)
-  start = each("\r\rh\r", "a\r")
+  start = each(start_and_move, start_as_leftovers)
   typed = keys_numbered(numbers)
 
   // The frame that's stuck is either the reply's, or one from before it.
@@ -259,14 +276,14 @@ test "keys typed while the reply is held up make no move, and otherwise do what 
 
 // The ways in which the terminal can be left without the reply. Each has keys and the time that
 // they're typed, and how long the output goes for between two stalls.
-table Holdup    | typed: Str | time: Duration | gap: Duration {
-  reply_stuck   | ""         | 1.2s           | 0s
-  earlier_frame | "j"        | 1.2s           | 1ms
-  second_game   | "no\r"     | in_search      | 1ms
-  rules         | "?"        | in_search      | 100ms
-  menu          | "n"        | in_search      | 100ms
-  look_back     | "rk"       | in_search      | 100ms
-  too_small     | "j"        | 1.2s           | 100ms
+table Holdup    | typed: Str         | time: Duration | gap: Duration {
+  reply_stuck   | ""                 | 1.2s           | 0s
+  earlier_frame | "j"                | 1.2s           | 1ms
+  second_game   | "no{enter}"        | in_search      | 1ms
+  rules         | "?"                | in_search      | 100ms
+  menu          | "n"                | in_search      | 100ms
+  look_back     | look_back_to_start | in_search      | 100ms
+  too_small     | "j"                | 1.2s           | 100ms
 }
 
 test "whatever keeps the reply from the terminal, no keys play a move until it has been taken" (
@@ -284,17 +301,24 @@ test "whatever keeps the reply from the terminal, no keys play a move until it h
 
   // The opponent opens, and all the keys from 3s on are typed during the second stall.
   stalls = [Stall { from: 1.1s, until: 2.5s }, Stall { from: 2.5s + holdup.gap, until: 6s }]
-  to_board_and_move = "\x1b{each("d", "p", "\t\r\t\r")}"
+  to_board_and_move = "{escape}{each("d", "p", move_next_piece)}"
   first = keys_numbered(before).join("") + to_board_and_move
   second = keys_numbered(later).join("")
-  typed = [(1s, "a\r"), (holdup.time, holdup.typed), (3s, first[..]), (4s, second[..]), (7s, "")]
+  typed: List<(Duration, Text)> = [
+    (1s, start_as_leftovers),
+    (holdup.time, holdup.typed),
+    (3s, first),
+    (4s, second),
+    (7s, ""),
+  ]
   app = pages_after(typed, seed, stalls).current?.app else panic("a game was started")
   expect app.game.turns.all(turn => turn.before.turn != app.player)
 }
 
 test "before the search, a move key cuts the player's own slam short, and plays nothing" {
   run_as_written()
-  typed: List<(Duration, Str)> = [(1s, "\rd"), (1.2s, each("\r", " ", "d", "p"))]
+  start = start_as_condiments + "d"
+  typed: List<(Duration, Text)> = [(1s, start), (1.2s, each(enter, space, "d", "p"))]
   screen = screen_after(typed)
   expect screen.contains("The Leftovers are thinking…")
   expect screen.contains("You slammed the door. Nothing budged.")
@@ -304,9 +328,9 @@ test "before the search, a move key cuts the player's own slam short, and plays 
 
 test "before the search, a move key or Ctrl-L removes a question, and plays nothing" {
   run_as_written()
-  asking: List<(Duration, Str)> = [(1s, "\r\rh\r"), (1.1s, "q")]
+  asking: List<(Duration, Text)> = [(1s, start_and_move), (1.1s, "q")]
   expect screen_after(asking).contains("Quit and lose this game?")
-  typed = asking + [(1.2s, each("\r", " ", "d", "p", "\x0c"))]
+  typed = asking + [(1.2s, each(enter, space, "d", "p", ctrl_l))]
   screen = screen_after(typed)
   expect screen.contains("The Leftovers are thinking…") and not screen.contains("Quit and lose")
   expect pages_after(typed + [(5s, "")], 1, []).current?.app.game.turns.size == 2
@@ -314,7 +338,7 @@ test "before the search, a move key or Ctrl-L removes a question, and plays noth
 
 test "before the search, an undo makes it the player's turn, so a p behind it plays" {
   run_as_written()
-  typed = [(1s, "\r\rh\r"), (1.2s, "up"), (5s, "")]
+  typed = [(1s, start_and_move), (1.2s, "up"), (5s, "")]
   app = pages_after(typed, 1, []).current?.app else panic("a game was started")
   expect app.game.turns.size == 2 and app.game.turns[0].move == :swing
 }

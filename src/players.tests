@@ -3,8 +3,11 @@
 import extra/term_ui as ui
 import ./app { App }
 import ./board { Army }
+import ./diagrams { square }
 import ./game { Game }
+import ./keys { enter, keys_between, keys_to_play }
 import ./pages { Pages, pages_showing }
+import ./position { Move }
 import ./type_ahead { TypeAhead }
 
 // By default, the player is in the first menu.
@@ -26,6 +29,18 @@ pub fn Player.press(edit self, keys: Str) -> Text {
   if TypeAhead.awaited_frame() is some(drawn) { TypeAhead.note_taken(drawn) }
   frame.text()
 }
+
+pub fn Player.point_at(edit self, name: Str) -> Text {
+  @press(keys_between(@app().cursor, square(name)))
+}
+
+pub fn Player.pick_up(edit self, name: Str) -> Text {
+  _ = @point_at(name)
+  @press(enter)
+}
+
+// Types the move's keys, whether or not it's allowed.
+pub fn Player.play(edit self, move: Move) -> Text { @press(keys_to_play(move, @app().cursor)) }
 
 pub fn Player.wait(edit self, time: Duration) -> Text {
   @session.advance(time)
