@@ -4,9 +4,7 @@ import ./coach
 import ./diagrams { board_of, square }
 import ./game { Game }
 import ./games { continued, lost_siege, stalled_siege, step }
-import ./keys {
-  down, enter, escape, keys_to_move, left, move_this_piece, right, space, spare_key, tab, up,
-}
+import ./keys { down, enter, escape, left, move_this_piece, right, space, spare_key, tab, up }
 import ./opponent { Level }
 import ./pages { frame_time, pause_before_reply }
 import ./players { player_at, player_in }
@@ -138,32 +136,6 @@ test "a good player wins a whole game by keys, with either army" {
   }
 
   expect player.press(spare_key).contains("You win!")
-}
-
-test "the opponent replies to a move that was typed ahead, after an undo" {
-  var player = player_in(Game.new())
-  _ = player.play(step("B2", "A2"))
-  player.session.advance(pause_before_reply - 1ms)
-  _ = player.press("u" + keys_to_move("B2", "A2", cursor: "A2"))
-  _ = player.wait(pause_before_reply)
-  expect player.game().turns.size == 2
-}
-
-test "a move typed during the search isn't played, even after an undo" {
-  var player = player_in(Game.new())
-  _ = player.play(step("B2", "A2"))
-  player.session.advance(pause_before_reply)
-  _ = player.press("u" + keys_to_move("B2", "A2", cursor: "A2"))
-  expect player.game().turns.is_empty() and player.app().held is none
-}
-
-test "a key that's dropped doesn't cut the opponent's slam short" {
-  game = Game.new(Position { board: board_of(["....T|s....", "..T..|..S.."]) })
-  var player = player_in(game, :leftovers)
-  _ = player.press("")
-  player.session.advance(pause_before_reply)
-  _ = player.press(each(enter, space, "d", "p"))
-  expect player.app().slam_frame == 0
 }
 
 const threat = "Careful! They threaten to win on their next turn."

@@ -20,7 +20,7 @@ const time_to_stop = 5s
 const screen_options = ui.Options { uses_alt: false }
 
 // Takes over the terminal, runs the view until it ends, and then puts the terminal back.
-fn run_on_screen(edit pages: Pages) -> ui.Ending {
+pub fn run_on_screen(edit pages: Pages) -> ui.Ending {
   (ending, received) = terminal.full_screen(time_to_stop, screen => with ScreenIo = screen.io() {
     with TypeAhead = Backlog.new(), ScreenIo = Keyboard {} {
       ui.run(

@@ -1,6 +1,6 @@
 #!/usr/bin/env python3
 # Stops the built program's terminal from taking output during the opponent's turn, and types a move.
-# The tests in src/main.tests do much more of this, but on a fake terminal.
+# The tests in src/type_ahead.tests do much more of this, but on a fake terminal.
 import fcntl, os, pty, re, select, struct, subprocess, termios, time
 
 REPAINT = b"\x0c"  # Otherwise only the cells that have changed are sent.
