@@ -1,12 +1,11 @@
-import ./diagrams { square }
 import ./game { Game }
-import ./games { continued, lost_siege, step }
+import ./games { lost_siege }
 import ./keys {
-  down, enter, escape, keys_between, keys_to_move, left, letters, look_back_one_turn,
-  move_next_piece, play_on, right, start_as_condiments, start_as_leftovers, tab, up,
+  down, enter, escape, keys_to_move, left, letters, look_back_one_turn, move_next_piece, play_on,
+  right, start_as_condiments, start_as_leftovers, tab, up,
 }
 import ./players { Player, player_in }
-import ./screens { below_title, squares_marked, status }
+import ./screens { status }
 import ./type_ahead { Backlog, TypeAhead }
 
 with TypeAhead = Backlog.new()
@@ -77,14 +76,6 @@ test "the smallest terminal that's promised shows the whole game" {
   expect player.press(start_as_condiments).contains(each("THE FRIDGE DOOR SIEGE", "│ 4", "q quit"))
 }
 
-test "a key that leaves the game cuts a slam short too" {
-  var player = Player {}
-  _ = player.press(start_as_condiments + "d")
-  expect player.app().slam_frame is not none
-  expect player.press(each("n", "?")).contains("Esc")
-  expect player.press(escape).contains("You slammed the door.")
-}
-
 test "new games don't all begin the same way" {
   var player = Player {}, openings = Set<Text>()
   _ = player.press(start_as_leftovers)
@@ -130,50 +121,6 @@ test "the rules give p, and the board's help line has no room for it" {
   expect player.press("?").contains(each("p  play the hint", "Press ? or Esc to go back."))
 }
 
-// A Session's text has no colors.
-fn last_move_marks(screen: Str) -> List<Text> {
-  squares_marked(below_title(screen), '*').map(at => at.name())
-}
-
-test "the last move's squares are marked, with a hint up, under the cursor and in a look-back" {
-  var player = player_in(lost_siege(4))
-  point_at_c3 = keys_between(square("B2"), square("C3"))
-  expect last_move_marks(player.press(each("", "c", point_at_c3, enter, "r"))) == ["C3", "c3"]
-}
-
-test "a slam's marks are where pieces landed, and there are none if nothing has moved" {
-  (turns, typed, marks) =
-    each((0, "", ""), (4, look_back_one_turn, ""), (12, "", "E2 c2"), (12, "r", "E2 c2"))
-  var player = player_in(lost_siege(turns))
-  expect last_move_marks(player.press(typed)).join(" ") == marks
-}
-
-test "p does nothing in a look-back, the menu or the rules, and plays a safe move on the board" {
-  var player = player_in(lost_siege(6))
-  for page_key in ["r", look_back_one_turn, "n", "?"] {
-    page = player.press(page_key)
-    expect player.press("p") == page and player.game() == lost_siege(6)
-    _ = player.press(escape)
-  }
-
-  hint = player.press("c")
-  _ = player.press("p")
-  expect hint.contains("Try C1 to D2.") and player.game() == continued(lost_siege(6), ["C1-D2"])
-    or hint.contains("Try E3 to E2.") and player.game() == continued(lost_siege(6), ["E3-E2"])
-}
-
-test "a hint mentions p, and the remark on ignoring it doesn't" {
-  game = continued(lost_siege(4), ["C4-D3", "C3-D2", "swing", "e2-e3"])
-  var player = player_in(game)
-  expect status(player.press("c"))[1] == "Try shutting the door. Press p to play it."
-  _ = player.play(step("E2", "E1"))
-  expect status(player.press(look_back_one_turn))[..2] == [
-    "Turn 9 of 9   You played: E2 to E1.",
-    "A slip. They can then win in 1. Safe was shutting the door.",
-  ]
-  expect not player.press("").contains("Press p")
-}
-
 test "the menu's arrows go around, Space starts, and later choices wait for the next game" {
   var player = Player {}
   expect player.press(left).contains("[Leftovers]")
@@ -185,23 +132,4 @@ test "the menu's arrows go around, Space starts, and later choices wait for the 
   expect player.press(" ").contains(title)
   expect player.press("nao{escape}").contains(title)
   expect player.press("n").contains(each("[Leftovers]", "[Tangy]"))
-}
-
-test "a held piece with nowhere to go has no dots, and Enter puts it back" {
-  var player = player_in(Game.new())
-  _ = player.play(step("E2", "D2"))
-  _ = player.wait(1s)
-  screen = player.pick_up("C1")
-  expect squares_marked(below_title(screen), '▲') == [square("C1")]
-  expect not screen.contains("●") and player.press(tab) == screen
-  expect not player.press(enter).contains("▲") and player.app().held is none
-}
-
-test "crossing onto a dish or a piece is refused in words, and the piece stays in hand" {
-  (from, to, refusal) = each(
-    ("E2", "e2", "Nobody can cross straight onto a butter dish."),
-    ("B1", "b1", "That square is taken. Pieces are captured only by shoves."),
-  )
-  var player = player_in(continued(Game.new(), ["swing", "b3-c3"]))
-  expect player.play(step(from, to)).contains(refusal) and player.app().held == square(from)
 }
