@@ -104,7 +104,7 @@ fn Pages.show_menu(edit self) {
   }
 }
 
-fn Pages.start_game(edit self, take app: App) {
+pub fn Pages.start_game(edit self, take app: App) {
   @current = CurrentGame { app }
   @is_menu_open = false
 }

@@ -6,7 +6,7 @@ import ./board { Army }
 import ./diagrams { square }
 import ./game { Game }
 import ./keys { enter, keys_between, keys_to_play }
-import ./pages { Pages, pages_showing }
+import ./pages { Pages }
 import ./position { Move }
 import ./type_ahead { TypeAhead }
 
@@ -15,7 +15,9 @@ pub data Player { pages: Pages = Pages.new(1), session: ui.Session = ui.Session.
 
 // A player who is at the board, on the smallest terminal that's promised.
 pub fn player_at(app: App) -> Player {
-  Player { pages: pages_showing(app), session: ui.Session.new((79, 24)) }
+  var player = Player { session: ui.Session.new((79, 24)) }
+  player.pages.start_game(app)
+  player
 }
 
 pub fn player_in(game: Game, army: Army = :condiments) -> Player {

@@ -2,7 +2,7 @@
 import extra/term_ui as ui
 import ./question { Question }
 
-pub const rules: Str = embed "rules.txt"
+const rules: Str = embed "rules.txt"
 
 pub fn draw(asked: Question?) {
   ui.column(gap: 1, () => {
