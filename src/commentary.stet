@@ -1,6 +1,6 @@
 // The lines of text around the board. Each fits in a row as wide as the board.
 import ./app { App }
-import ./board { Army, Board, Piece, Rank, Square }
+import ./board { Army, Piece, Rank }
 import ./coach { Advice, Remark, Win }
 import ./game { Game, Turn, is_repeat }
 import ./look_back { LookBack }
@@ -125,15 +125,6 @@ fn remark(noted: Remark, position: Position) -> Text {
   }
 }
 
-// The squares that a turn emptied or filled.
-pub fn trail(turn: Turn) -> List<Square> {
-  match turn.move {
-    :swing if turn.before.is_shut => []
-    :swing => shove.shoves(turn.before.board).map(each_shove => each_shove.to else each_shove.from)
-    :step(from, to) => [from, to]
-  }
-}
-
 pub type Tone = calm | warning | good | bad
 pub data Prompt { text: Text, tone: Tone = :calm }
 
@@ -145,12 +136,12 @@ pub fn prompt(app: App) -> Prompt {
   }
 
   // Nothing hides a threat, and there are no false alarms.
-  claim if app.is_players_turn() and is_threatened(app.game.position) {
+  claim if app.is_players_turn() and app.game.position.is_threatened() {
     result.text.starts_with("Careful! They threaten to win")
   }
 
   claim if app.notice.is_empty() and app.is_players_turn() {
-    result.text.starts_with("Careful!") == is_threatened(app.game.position)
+    result.text.starts_with("Careful!") == app.game.position.is_threatened()
   }
 
   // Nobody is told that a game is over while it's still going on.
@@ -160,7 +151,7 @@ pub fn prompt(app: App) -> Prompt {
       and not result.text.starts_with("A draw")
   }
 
-  if app.is_players_turn() and is_threatened(app.game.position) { return threat_warning() }
+  if app.is_players_turn() and app.game.position.is_threatened() { return threat_warning() }
   if not app.notice.is_empty() { return Prompt { text: app.notice, tone: :warning } }
   if app.game.outcome() is some(outcome) { return verdict(outcome, app.player) }
   if app.is_opponents_turn() {
@@ -176,28 +167,6 @@ pub fn prompt(app: App) -> Prompt {
 
 fn threat_warning() -> Prompt {
   Prompt { text: "Careful! They threaten to win on their next turn.", tone: :bad }
-}
-
-// Whether the other side could win at once, if the side to move left the board and the door alone.
-fn is_threatened(position: Position) -> Bool {
-  // By their turn the door has rested, even if it has just moved.
-  claim result == any move: Move {
-    would_win(position.board, position.is_shut, position.turn.other(), move)
-  }
-
-  theirs = Position { ..position, turn: position.turn.other(), door_just_moved: false }
-  for move in theirs.moves() {
-    if theirs.after(move).outcome() is some(:won(winner, _)) and winner == theirs.turn {
-      return true
-    }
-  }
-
-  false
-}
-
-spec fn would_win(pieces: Board, is_shut: Bool, army: Army, move: Move) -> Bool {
-  before = Position { board: pieces, turn: army, is_shut, door_just_moved: false }
-  before.allows(move) and before.after(move).outcome() is some(:won(winner, _)) and winner == army
 }
 
 fn verdict(outcome: Outcome, player: Army) -> Prompt {
@@ -254,7 +223,7 @@ pub fn comment(look_back: LookBack) -> Prompt {
 
   if look_back.game.outcome() is some(outcome) { return verdict(outcome, look_back.player) }
   now = look_back.game.position
-  if now.turn == look_back.player and is_threatened(now) {
+  if now.turn == look_back.player and now.is_threatened() {
     threat_warning()
   } else {
     Prompt { text: " " }

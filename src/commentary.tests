@@ -24,12 +24,6 @@ test "the door's line says whether it's shut, and whether it can move" {
   expect door(position).contains("can't") == not position.allows(:swing)
 }
 
-test "a slam's trail is where pieces landed or fell from, and opening leaves none" {
-  slam = slam_of(["....T|s....", "M....|....s"])
-  expect trail(slam) == [square("c1"), square("e2")]
-  expect trail(Turn { ..slam, before: Position { ..slam.before, is_shut: true } }).is_empty()
-}
-
 test "a slam is reported with what it did" {
   expect last_move(slam_of(["....S|s...."]), :condiments) == "You slammed the door. Nothing budged."
   expect last_move(slam_of(["....M|ss..."]), :leftovers)
@@ -44,7 +38,6 @@ test "a step and a crossing are reported by their squares" {
   before = Position { board: board_of(["....T|....."]), is_shut: true }
   walk = Turn { before, move: step("A1", "B1") }
   expect last_move(walk, :condiments) == "You moved the ketchup from A1 to B1."
-  expect trail(walk) == [square("A1"), square("B1")]
   expect last_move(Turn { before, move: step("A1", "a1") }, :leftovers)
     == "They crossed with the ketchup from A1 to a1."
   expect last_move(Turn { before, move: :swing }, :leftovers) == "They opened the door."
@@ -75,16 +68,6 @@ test "the player is warned of a slam just after the opponent has opened the door
   expect game.play(:swing)
   expect prompt(App.new(:condiments, :mild, 1, game))
     == Prompt { text: "Careful! They threaten to win on their next turn.", tone: :bad }
-}
-
-test "a slam is no threat if the door has to be opened first, or if it wouldn't win for them" {
-  expect not is_threatened(
-    each(
-      Position { board: board_of(["....S|.....", "..s..|..t.."]), is_shut: true },
-      Position { board: board_of([".....|.....", "..T..|..S.s"]) },
-      Position { board: board_of([".....|.....", ".Ms..|..tS."]) },
-    )
-  )
 }
 
 test "the verdict is from the player's side" {

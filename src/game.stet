@@ -1,6 +1,8 @@
 // A whole game: the turns so far, and the position that they've led to. Both players move through
 // `Game.play`.
+import ./board { Square }
 import ./position { Move, Outcome, Position }
+import ./shove
 
 const repetitions_for_draw = 3
 
@@ -26,6 +28,17 @@ pub type Game { pub readonly position: Position, pub readonly turns: List<Turn> 
 
 fn Turn.leads_to(self, next: Position) -> Bool {
   @before.allows(@move) and next == @before.after(@move)
+}
+
+// The squares that are lit to show this turn. A step has the one that its piece left and the one
+// that it went to. A slam has one for each piece that it shoved: where that landed, or else where
+// it fell from.
+pub fn Turn.trail(self) -> List<Square> {
+  match @move {
+    :swing if @before.is_shut => []
+    :swing => shove.shoves(@before.board).map(each_shove => each_shove.to else each_shove.from)
+    :step(from, to) => [from, to]
+  }
 }
 
 pub fn Game.new(start: Position = Position {}) -> Game {

@@ -65,6 +65,17 @@ test "undo goes back one turn, and stops at the start" {
   }
 }
 
+test "a step's trail is the square that it left and the one that it went to" {
+  before = Position { board: board_of(["....T|....."]), is_shut: true }
+  expect Turn { before, move: step("A1", "B1") }.trail() == [square("A1"), square("B1")]
+}
+
+test "a slam's trail is where pieces landed or fell from, and opening leaves none" {
+  slam = Turn { before: Position { board: board_of(["....T|s....", "M....|....s"]) }, move: :swing }
+  expect slam.trail() == [square("c1"), square("e2")]
+  expect Turn { ..slam, before: Position { ..slam.before, is_shut: true } }.trail().is_empty()
+}
+
 // A model of the slam that shares nothing with src/shove.stet. It notes how far each piece has to
 // go, and then nudges the pieces one slot at a time, with whatever they touch.
 data Sliding { piece: Piece, square: Square, slot: Int, goal: Int }

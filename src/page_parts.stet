@@ -25,7 +25,7 @@ pub fn bare_scene(game: Game) -> Scene {
   Scene {
     position: game.position,
     is_over: game.outcome() is not none,
-    trail: game.turns.last().map(turn => commentary.trail(turn)) else [],
+    trail: game.turns.last().map(turn => turn.trail()) else [],
   }
 }
 

@@ -215,3 +215,23 @@ pub fn Position.outcome(self) -> Outcome? {
 
   if @door_just_moved and @moves().is_empty() { :won(@turn.other(), :boxed_in) } else { none }
 }
+
+// Whether the other side could win at once, if the side to move left the board and the door alone.
+pub fn Position.is_threatened(self) -> Bool {
+  // By their turn the door has rested, even if it has just moved.
+  claim result == any move: Move { would_win(@board, @is_shut, @turn.other(), move) }
+
+  theirs = Position { ..self, turn: @turn.other(), door_just_moved: false }
+  for move in theirs.moves() {
+    if theirs.after(move).outcome() is some(:won(winner, _)) and winner == theirs.turn {
+      return true
+    }
+  }
+
+  false
+}
+
+spec fn would_win(pieces: Board, is_shut: Bool, army: Army, move: Move) -> Bool {
+  before = Position { board: pieces, turn: army, is_shut, door_just_moved: false }
+  before.allows(move) and before.after(move).outcome() is some(:won(winner, _)) and winner == army
+}

@@ -89,3 +89,12 @@ test "a side with no move loses" {
   expect position.outcome() is none
   expect Position { ..position, door_just_moved: true }.outcome() == :won(:condiments, :boxed_in)
 }
+
+test "a slam is no threat if the door has to be opened first, or if it wouldn't win for them" {
+  position = each(
+    Position { board: board_of(["....S|.....", "..s..|..t.."]), is_shut: true },
+    Position { board: board_of([".....|.....", "..T..|..S.s"]) },
+    Position { board: board_of([".....|.....", ".Ms..|..tS."]) },
+  )
+  expect not position.is_threatened()
+}
