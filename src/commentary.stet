@@ -57,31 +57,28 @@ fn owned_name(piece: Piece, player: Army) -> Text {
   "{if piece.army == player { "Your" } else { "Their" }} {piece.name()}"
 }
 
-fn move_name(move: Move, before: Position) -> Text {
+// Where a move's name comes in its sentence.
+type Place = after_colon | middle | start
+
+table swing_name(place: Place, is_shut: Bool) -> Str {
+  :after_colon | false => "shut the door"
+  :after_colon | true  => "open the door"
+  :middle      | false => "shutting the door"
+  :middle      | true  => "opening the door"
+  :start       | false => "Shutting the door"
+  :start       | true  => "Opening the door"
+}
+
+// A square keeps its case even at the start of a sentence, since b1 isn't B1.
+fn move_name(move: Move, before: Position, place: Place) -> Text {
   match move {
-    :swing => if before.is_shut { "open the door" } else { "shut the door" }
+    :swing => swing_name(place, before.is_shut)
     :step(from, to) => "{from.name()} to {to.name()}"
   }
 }
 
-// A move as part of a sentence, where "shut the door" wouldn't read well.
-fn move_as_noun(move: Move, before: Position) -> Text {
-  match move {
-    :swing => if before.is_shut { "opening the door" } else { "shutting the door" }
-    :step(_, _) => move_name(move, before)
-  }
-}
-
-// A square keeps its case even here, since b1 isn't B1.
-fn move_as_sentence_start(move: Move, before: Position) -> Text {
-  match move {
-    :swing => if before.is_shut { "Opening the door" } else { "Shutting the door" }
-    :step(_, _) => move_name(move, before)
-  }
-}
-
 fn how_to_win(win: Win, position: Position) -> Text {
-  "win in {win.turns}: {move_name(win.move, position)}."
+  "win in {win.turns}: {move_name(win.move, position, :after_colon)}."
 }
 
 pub fn hint(advice: Advice, game: Game) -> Text {
@@ -91,13 +88,13 @@ pub fn hint(advice: Advice, game: Game) -> Text {
   position = game.position
   suggestion = match advice {
     :win(win) => "You can {how_to_win(win, position)}"
-    :safe(move) => "Try {move_as_noun(move, position)}."
-    :hold_out(move) =>
-      "No move is safe. {move_as_sentence_start(move, position)} holds out longest."
+    :safe(move) => "Try {move_name(move, position, :middle)}."
+    :hold_out(move) => "No move is safe. {move_name(move, position, :start)} holds out longest."
   }
 
-  // The suggestion itself never says that the move draws.
-  prove not suggestion.ends_with("e game.")
+  // The claim needs to know that a suggestion never ends with "It draws the game." by itself. Its
+  // last word is enough to show that, and is much quicker to prove than the whole sentence.
+  prove not suggestion.ends_with("game.")
 
   if game.after(advice.move()).outcome() is some(:drawn(_)) {
     "{suggestion} It draws the game. Press p to play it."
@@ -118,7 +115,7 @@ fn remark(noted: Remark, position: Position) -> Text {
     :missed_win(win) => "A missed win. You could {how_to_win(win, position)}"
     :slip(turns, safe) => {
       cost = if turns == 0 { Text("It loses at once.") } else { "They can then win in {turns}." }
-      "A slip. {cost} Safe was {move_as_noun(safe, position)}."
+      "A slip. {cost} Safe was {move_name(safe, position, :middle)}."
     }
     :nothing_safe => "No move was safe."
     :their_win(win) => "They can {how_to_win(win, position)}"
@@ -211,7 +208,7 @@ pub fn under_cursor(app: App) -> Text {
 pub fn heading(look_back: LookBack) -> Text {
   turn = look_back.next_turn() else return "Now"
   who = if turn.before.turn == look_back.player { "You" } else { "They" }
-  move = move_name(turn.move, turn.before)
+  move = move_name(turn.move, turn.before, :after_colon)
   "Turn {look_back.played + 1} of {look_back.game.turns.size}   {who} played: {move}."
 }
 
