@@ -34,7 +34,7 @@ fn draw_status_lines(app: App, asked: Question?) {
   if app.hint is some(advice) {
     ui.label(commentary.hint(advice, app.game), style: coach_style)
   } else {
-    ui.label(app.game.turns.last().map(turn => commentary.last_move(turn, app.player)) else " ")
+    ui.label(app.game.turns.last().map(turn => commentary.last_move(turn, app.player)) else "")
   }
 
   is_over = app.game.outcome() is not none
@@ -43,10 +43,10 @@ fn draw_status_lines(app: App, asked: Question?) {
   )
 
   // A notice that the warning has kept out of the prompt takes the place of the cursor's line.
-  if not app.notice.is_empty() and prompt.text != app.notice {
-    ui.label(app.notice, style: tone_style(:warning))
+  if prompt.tone is :threat and not app.notice.is_empty() {
+    ui.label(app.notice, style: tone_style(:notice))
   } else {
-    ui.label(if is_over { " " } else { commentary.under_cursor(app) })
+    ui.label(if is_over { "" } else { commentary.under_cursor(app) })
   }
 
   question.bottom_line(

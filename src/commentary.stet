@@ -122,7 +122,8 @@ fn remark(noted: Remark, position: Position) -> Text {
   }
 }
 
-pub type Tone = calm | warning | good | bad
+// A `notice` answers a command, as a refusal does, and `threat` is the warning of a threat.
+pub type Tone = calm | notice | threat | good | bad
 pub data Prompt { text: Text, tone: Tone = :calm }
 
 // What the player most needs to know now.
@@ -149,7 +150,7 @@ pub fn prompt(app: App) -> Prompt {
   }
 
   if app.is_players_turn() and app.game.position.is_threatened() { return threat_warning() }
-  if not app.notice.is_empty() { return Prompt { text: app.notice, tone: :warning } }
+  if not app.notice.is_empty() { return Prompt { text: app.notice, tone: :notice } }
   if app.game.outcome() is some(outcome) { return verdict(outcome, app.player) }
   if app.is_opponents_turn() {
     return Prompt { text: "The {app.player.other().title} are thinking…" }
@@ -163,7 +164,7 @@ pub fn prompt(app: App) -> Prompt {
 }
 
 fn threat_warning() -> Prompt {
-  Prompt { text: "Careful! They threaten to win on their next turn.", tone: :bad }
+  Prompt { text: "Careful! They threaten to win on their next turn.", tone: :threat }
 }
 
 fn verdict(outcome: Outcome, player: Army) -> Prompt {
@@ -215,7 +216,7 @@ pub fn heading(look_back: LookBack) -> Text {
 // The coach's remark on an earlier turn, or else the present's result or warning.
 pub fn comment(look_back: LookBack) -> Prompt {
   if look_back.next_turn() is some(turn) {
-    return Prompt { text: look_back.remark.map(noted => remark(noted, turn.before)) else " " }
+    return Prompt { text: look_back.remark.map(noted => remark(noted, turn.before)) else "" }
   }
 
   if look_back.game.outcome() is some(outcome) { return verdict(outcome, look_back.player) }
@@ -223,6 +224,6 @@ pub fn comment(look_back: LookBack) -> Prompt {
   if now.turn == look_back.player and now.is_threatened() {
     threat_warning()
   } else {
-    Prompt { text: " " }
+    Prompt { text: "" }
   }
 }

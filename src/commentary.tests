@@ -51,7 +51,7 @@ test "the prompt names the goal, then what to do with a piece, then why that was
   app.point_at(square("B2"))
   app.select()
   expect prompt(app)
-    == Prompt { text: "Pieces can cross only while the door is shut.", tone: :warning }
+    == Prompt { text: "Pieces can cross only while the door is shut.", tone: :notice }
 }
 
 test "the player is warned of a step or a slam that would win" {
@@ -67,7 +67,7 @@ test "the player is warned of a slam just after the opponent has opened the door
   var game = Game.new(Position { board, turn: :leftovers, is_shut: true })
   expect game.play(:swing)
   expect prompt(App.new(:condiments, :mild, 1, game))
-    == Prompt { text: "Careful! They threaten to win on their next turn.", tone: :bad }
+    == Prompt { text: "Careful! They threaten to win on their next turn.", tone: :threat }
 }
 
 test "the verdict is from the player's side" {

@@ -18,10 +18,10 @@ fn draw_status_lines(look_back: LookBack, shown: Game, asked: Question?) {
   ui.label(commentary.heading(look_back), style: tone_style(:calm))
   comment = commentary.comment(look_back)
   ui.label(comment.text, style: tone_style(comment.tone))
-  ui.label(if shown.outcome() is none { commentary.door(shown.position) } else { " " })
+  ui.label(if shown.outcome() is none { commentary.door(shown.position) } else { "" })
   ui.label(
-    if look_back.found_nothing { "Nothing earlier to point out." } else { " " },
-    style: tone_style(:warning),
+    if look_back.found_nothing { "Nothing earlier to point out." } else { "" },
+    style: tone_style(:notice),
   )
   question.bottom_line(
     asked,

@@ -30,10 +30,10 @@ pub fn bare_scene(game: Game) -> Scene {
 }
 
 pub table tone_style(tone: Tone) -> Style {
-  :calm    => Style { bold: true }
-  :warning => Style { bold: true, color: :numbered(172) }
-  :good    => Style { bold: true, color: :green }
-  :bad     => Style { bold: true, color: :red }
+  :calm           => Style { bold: true }
+  :notice         => Style { bold: true, color: :numbered(172) }
+  :good           => Style { bold: true, color: :green }
+  :threat or :bad => Style { bold: true, color: :red }
 }
 
 pub fn is_either_pressed(key: Key, letter: Char) -> Bool {
