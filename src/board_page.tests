@@ -78,7 +78,7 @@ test "a good player wins a whole game by keys, with either army" {
   expect player.press(spare_key).contains("You win!")
 }
 
-test "a finished game shows no cursor, and no warning of shoves" {
+test "a finished game shows no cursor, and no shove marks" {
   board = board_of(["M....|....s", ".....|...S."])
   var player = player_in(Game.new(Position { board }))
   expect player.press("").contains(each("┏", "✗"))

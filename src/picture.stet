@@ -14,6 +14,12 @@ const square_width = 7
 const square_height = 4
 const piece_rows = square_height - 1
 
+// Where each mark goes, as a column and a row from its square's top left. The last move's * is
+// beside the piece, a target's ● is in the middle, and the held piece's ▲ is on the shelf below it.
+const last_move_spot = (1, piece_rows / 2)
+const target_spot = (square_width / 2, piece_rows / 2)
+const held_spot = (square_width / 2, piece_rows)
+
 const half_width = slot_count * square_width
 const bottom = shelf_count * square_height + 1
 const hinge = half_width + 4
@@ -28,14 +34,15 @@ pub data Scene {
   held: Square? = none,
   targets: List<Square> = [],
 
-  // The squares that the last move changed.
+  // The squares that are lit for the last move.
   trail: List<Square> = [],
 }
 
-// The light goes out while the door is shut.
-table Light | plain: u8 | checked: u8 | marked: u8 | shelf: u8 | dish: u8 | ink: u8 | faint: u8 {
-  on        | 231       | 195         | 229        | 110       | 136      | 16      | 246
-  off       | 234       | 236         | 60         | 68        | 220      | 231     | 244
+// The light goes out while the door is shut. Squares are `plain` and `checked` by turns, unless
+// they're `lit` for the last move or the held piece.
+table Light | plain: u8 | checked: u8 | lit: u8 | shelf: u8 | dish: u8 | ink: u8 | faint: u8 {
+  on        | 231       | 195         | 229     | 110       | 136      | 16      | 246
+  off       | 234       | 236         | 60      | 68        | 220      | 231     | 244
 }
 
 table piece_color(light: Light, army: Army, rank: Rank) -> u8 {
@@ -77,7 +84,7 @@ fn Scene.light(self) -> Light {
 }
 
 fn Scene.background(self, square: Square) -> Color {
-  if @held == square or @trail.has(square) { return :numbered(@light().marked) }
+  if @held == square or @trail.has(square) { return :numbered(@light().lit) }
   :numbered(if (square.shelf + square.slot) % 2 == 0 { @light().plain } else { @light().checked })
 }
 
@@ -96,15 +103,23 @@ pub fn draw(edit frame: Frame, scene: Scene) {
   for square in squares { draw_piece(edit frame, scene, square, left_of(square) + 2) }
 
   if not scene.position.is_shut and not scene.is_over {
-    for coming in shove.shoves(scene.position.board) { draw_warning(edit frame, scene, coming) }
+    for coming in shove.shoves(scene.position.board) { draw_shove_mark(edit frame, scene, coming) }
   }
 
   ink: Color = :numbered(scene.light().ink)
-  for changed in scene.trail { mark(edit frame, scene, changed, 1, 1, "*", ink) }
+  for square in scene.trail {
+    write_on_square(edit frame, scene, square, last_move_spot, "*", ink)
+  }
 
   dot = dot_color(scene.light())
-  for target in scene.targets { mark(edit frame, scene, target, 3, 1, "●", dot) }
-  if scene.held is some(held) { mark(edit frame, scene, held, 3, 3, "▲", dot) }
+  for target in scene.targets {
+    write_on_square(edit frame, scene, target, target_spot, "●", dot)
+  }
+
+  if scene.held is some(held) {
+    write_on_square(edit frame, scene, held, held_spot, "▲", dot)
+  }
+
   if scene.cursor is some(cursor) {
     draw_corners(edit frame, scene, cursor, ["┏", "┓", "┗", "┛"], scene.light().ink)
     draw_corners(edit frame, scene, cursor.facing(), ["╭", "╮", "╰", "╯"], scene.light().faint)
@@ -222,11 +237,12 @@ fn draw_hinge(edit frame: Frame, is_shut: Bool) {
 fn draw_square(edit frame: Frame, scene: Scene, square: Square) {
   shelf_color: Color = :numbered(scene.light().shelf)
   for row in 0..piece_rows {
-    mark(edit frame, scene, square, 0, row, " ".repeat(square_width), shelf_color)
+    write_on_square(edit frame, scene, square, (0, row), " ".repeat(square_width), shelf_color)
   }
 
   if square.is_dish() {
-    mark(edit frame, scene, square, 1, piece_rows - 1, "▁▄▄▄▁", :numbered(scene.light().dish))
+    dish_color: Color = :numbered(scene.light().dish)
+    write_on_square(edit frame, scene, square, (1, piece_rows - 1), "▁▄▄▄▁", dish_color)
     frame.put(
       left_of(square),
       top_of(square) + piece_rows,
@@ -234,7 +250,14 @@ fn draw_square(edit frame: Frame, scene: Scene, square: Square) {
       butter,
     )
   } else {
-    mark(edit frame, scene, square, 0, piece_rows, "▀".repeat(square_width), shelf_color)
+    write_on_square(
+      edit frame,
+      scene,
+      square,
+      (0, piece_rows),
+      "▀".repeat(square_width),
+      shelf_color,
+    )
   }
 }
 
@@ -258,7 +281,7 @@ fn draw_sprite(
 }
 
 // Shows, behind a piece, what shutting the door now would do to it.
-fn draw_warning(edit frame: Frame, scene: Scene, coming: Shove) {
+fn draw_shove_mark(edit frame: Frame, scene: Scene, coming: Shove) {
   in_door = coming.from.half is :door
   sign = match coming.to {
     none => "✗"
@@ -266,26 +289,27 @@ fn draw_warning(edit frame: Frame, scene: Scene, coming: Shove) {
     else => if in_door { "«" } else { "»" }
   }
 
-  mark(edit frame, scene, coming.from, if in_door { 1 } else { 5 }, piece_rows - 1, sign, alarm)
+  behind = (if in_door { 1 } else { square_width - 2 }, piece_rows - 1)
+  write_on_square(edit frame, scene, coming.from, behind, sign, alarm)
 }
 
 fn draw_corners(edit frame: Frame, scene: Scene, square: Square, corners: [Str; 4], color: u8) {
   for i, corner in corners {
-    column = i % 2 * (square_width - 1)
-    mark(edit frame, scene, square, column, i / 2 * (piece_rows - 1), corner, :numbered(color))
+    spot = (i % 2 * (square_width - 1), i / 2 * (piece_rows - 1))
+    write_on_square(edit frame, scene, square, spot, corner, :numbered(color))
   }
 }
 
-// Writes on a square's background. The column and row count from the square's top left.
-fn mark(
+// Writes on a square's background. The spot's column and row count from the square's top left.
+fn write_on_square(
   edit frame: Frame,
   scene: Scene,
   square: Square,
-  column: Int,
-  row: Int,
+  spot: (Int, Int),
   text: Str,
   color: Color,
 ) {
+  (column, row) = spot
   style = Style { color, background: scene.background(square), bold: true }
   frame.put(left_of(square) + column, top_of(square) + row, text, style)
 }

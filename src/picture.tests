@@ -3,7 +3,7 @@ import extra/tui { Run }
 import ./contrast { contrast, inks, runs_shown }
 import ./diagrams { board_of, square }
 import ./games { step }
-import ./screens { flat_board, folded_board, squares_marked, warning_at }
+import ./screens { flat_board, folded_board, squares_marked, shove_mark_at }
 
 fn drawn(scene: Scene) -> Text {
   var frame = Frame.new((width, height))
@@ -24,7 +24,7 @@ test "the start is drawn as a mirror image, with the cursor and the square that 
     == "  ╰── E ──── D ──── C ──── B ──── A ──╯ ╰── a ──── b ──── c ──── d ──── e ──╯"
 }
 
-test "an open door warns of each shove, and a shut one is bridged" {
+test "an open door marks each shove, and a shut one is bridged" {
   position = Position { board: board_of(["....T|s....", "...M.|.t...", "M....|....s"]) }
   open = drawn(Scene { position })
   expect open.contains(each("▜1▛»", "‹█2█", "▜1▛✗")) and not open.contains("═")
@@ -73,15 +73,18 @@ test "nothing in any scene has the color of its background, with 16 colors or 25
   expect invisible_text(lit, each(:ansi16, :ansi256)) == ""
 }
 
-// Whether this is part of a piece, which includes its height, or a dot or a shove's mark.
-fn must_be_legible(run: Run) -> Bool {
-  run.style.reverse
-    or run.text.replace("▁▄▄▄▁", "").chars.any(char => "▟▙▗▖█▄▜▛●▲‹›«»✗".char_list().has(char))
+fn has_any(text: Str, chars: Str) -> Bool { text.chars.any(char => chars.char_list().has(char)) }
+
+// A piece's height is printed in reverse. A dish has some of the same blocks as a piece.
+fn is_part_of_piece(run: Run) -> Bool {
+  run.style.reverse or has_any(run.text.replace("▁▄▄▄▁", ""), "▟▙▗▖█▄▜▛")
 }
+
+fn must_be_legible(run: Run) -> Bool { is_part_of_piece(run) or has_any(run.text, "*●▲‹›«»✗") }
 
 fn too_faint(runs: [Run]) -> List<Text> {
   runs
-    .filter(run => (must_be_legible(run) or run.text.contains("*")) and contrast(run.style) < 3.0)
+    .filter(run => must_be_legible(run) and contrast(run.style) < 3.0)
     .map(run => "{run.text.trim()} at {contrast(run.style).to_fixed(1)}")
 }
 
@@ -148,7 +151,7 @@ fn army_inks(army: Army, is_shut: Bool, palette: ColorSupport) -> Set<Int> {
     }
 
     for run in runs_of(Scene { position, trail: [square("B2")] }, palette) {
-      if must_be_legible(run) { found.extend(inks(run.style)) }
+      if is_part_of_piece(run) { found.extend(inks(run.style)) }
     }
   }
 
@@ -183,13 +186,13 @@ test "every piece is drawn on its own square" (position: Position, cursor: Squar
   expect flat_board(drawn(Scene { position, cursor })) == position.board
 }
 
-test "each piece's warning says what a slam would do to it" (pieces: Board) {
+test "each piece's shove mark says what a slam would do to it" (pieces: Board) {
   text = drawn(Scene { position: Position { board: pieces } })
   for at in squares {
     facing = pieces.shelf(at.half.other(), at.shelf)
     landing = shove.landings(pieces.shelf(at.half, at.shelf), facing)[at.slot]
     slides = if at.half is :door { ['‹', '«'] } else { ['›', '»'] }
-    expect warning_at(text, at)
+    expect shove_mark_at(text, at)
       == if pieces.at(at) is none or landing == at.slot {
         none
       } else if landing >= slot_count {

@@ -50,8 +50,8 @@ pub fn folded_board(picture: Str) -> Board {
   read_board(picture, square => (if square.half is :door { 41 } else { 44 }) + 7 * square.slot)
 }
 
-// The mark behind the piece on this square, if it has one.
-pub fn warning_at(picture: Str, square: Square) -> Char? {
+// The shove mark behind the piece on this square, if it has one.
+pub fn shove_mark_at(picture: Str, square: Square) -> Char? {
   column = flat_column(square) + if square.half is :door { -1 } else { 3 }
   base_at(picture, square, column)
     .char_list()

@@ -42,7 +42,7 @@ pub fn landings(shelf: Shelf, facing: Shelf) -> [Int; slot_count] {
     }
   }
 
-  // The warnings have marks for one slot and for two, and none for more.
+  // There are shove marks for one slot and for two, and none for more.
   claim every slot in 0..slot_count { result[slot] <= slot + 2 }
 
   // A piece stays put unless a taller one meets it, or one from in front runs into it.
