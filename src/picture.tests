@@ -11,6 +11,8 @@ fn drawn(scene: Scene) -> Text {
   frame.text()
 }
 
+// The board and its pieces
+
 test "the start is drawn as a mirror image, with the cursor and the square that it faces" {
   lines =
     drawn(Scene { position: Position {}, cursor: square("B2") }).lines().map(line => Text(line))
@@ -24,6 +26,19 @@ test "the start is drawn as a mirror image, with the cursor and the square that 
     == "  ╰── E ──── D ──── C ──── B ──── A ──╯ ╰── a ──── b ──── c ──── d ──── e ──╯"
 }
 
+test "every piece of any board is drawn" (position: Position) {
+  text = drawn(Scene { position })
+  expect text.count("▜") == position.board.count(:leftovers)
+  expect text.count("▟1▙") + text.count("█2█") + text.count("█3█")
+    == position.board.count(:condiments)
+}
+
+test "every piece is drawn on its own square" (position: Position, cursor: Square) {
+  expect flat_board(drawn(Scene { position, cursor })) == position.board
+}
+
+// The marks
+
 test "an open door marks each shove, and a shut one is bridged" {
   position = Position { board: board_of(["....T|s....", "...M.|.t...", "M....|....s"]) }
   open = drawn(Scene { position })
@@ -31,6 +46,23 @@ test "an open door marks each shove, and a shut one is bridged" {
   expect not drawn(Scene { position, is_over: true }).contains("✗")
   shut = drawn(Scene { position: Position { ..position, is_shut: true } })
   expect shut.count("╪═╪") == shelf_count and not shut.contains("✗")
+}
+
+test "each piece's shove mark says what a slam would do to it" (pieces: Board) {
+  text = drawn(Scene { position: Position { board: pieces } })
+  for at in squares {
+    facing = pieces.shelf(at.half.other(), at.shelf)
+    landing = shove.landings(pieces.shelf(at.half, at.shelf), facing)[at.slot]
+    slides = if at.half is :door { ['‹', '«'] } else { ['›', '»'] }
+    expect shove_mark_at(text, at)
+      == if pieces.at(at) is none or landing == at.slot {
+        none
+      } else if landing >= slot_count {
+        '✗'
+      } else {
+        slides[landing - at.slot - 1]
+      }
+  }
 }
 
 test "a held piece's targets are marked" {
@@ -49,6 +81,35 @@ test "just the last move's squares have its mark, which hides nothing" (scene: S
   expect squares_marked(drawn(marked), '*') == squares.filter(at => marked.trail.has(at))
   expect drawn(marked).replace("*", " ") == drawn(Scene { ..scene, trail: [] })
 }
+
+// A slam
+
+fn drawn_slam(before: Board, frame_number: Int) -> Text {
+  var frame = Frame.new((width, height))
+  draw_slam(edit frame, Position { board: before }, frame_number)
+  frame.text()
+}
+
+test "the fridge's pieces stay where they were as the door starts to fold" {
+  before = board_of(["....T|s....", "...M.|.t..."])
+  shown = flat_board(drawn_slam(before, 0))
+  expect squares.all(at => at.half is :door or shown.at(at) == before.at(at))
+}
+
+test "once the door has folded, a slam shows the pieces as they met, and then as they landed" {
+  before = board_of(["....T|s....", "...M.|.t...", "M....|....s", ".S.m.|.S.T."])
+  after = board_of(["....T|..s..", "..M..|.t...", "M....|.....", "...m.|..ST."])
+  shown = List.filled_by(slam_frames, number => folded_board(drawn_slam(before, number)))
+  expect shown[folding_widths.size..]
+    == List.filled(frames_face_to_face, before) + List.filled(frames_after_shoves, after)
+}
+
+test "a slam of any board ends on the board that play goes on from" (before: Board) {
+  expect folded_board(drawn_slam(before, slam_frames - 1))
+    == Position { board: before }.after(:swing).board
+}
+
+// The colors
 
 fn runs_of(scene: Scene, palette: ColorSupport) -> List<Run> {
   var frame = Frame.new((width, height))
@@ -173,57 +234,4 @@ test "a lit square has a color that no unlit one has" {
   palette = each(ColorSupport.ansi16, :ansi256)
   unlit = backgrounds(plain, palette)
   expect not backgrounds(Scene { ..plain, trail: squares }, palette).any(lit => unlit.has(lit))
-}
-
-test "every piece of any board is drawn" (position: Position) {
-  text = drawn(Scene { position })
-  expect text.count("▜") == position.board.count(:leftovers)
-  expect text.count("▟1▙") + text.count("█2█") + text.count("█3█")
-    == position.board.count(:condiments)
-}
-
-test "every piece is drawn on its own square" (position: Position, cursor: Square) {
-  expect flat_board(drawn(Scene { position, cursor })) == position.board
-}
-
-test "each piece's shove mark says what a slam would do to it" (pieces: Board) {
-  text = drawn(Scene { position: Position { board: pieces } })
-  for at in squares {
-    facing = pieces.shelf(at.half.other(), at.shelf)
-    landing = shove.landings(pieces.shelf(at.half, at.shelf), facing)[at.slot]
-    slides = if at.half is :door { ['‹', '«'] } else { ['›', '»'] }
-    expect shove_mark_at(text, at)
-      == if pieces.at(at) is none or landing == at.slot {
-        none
-      } else if landing >= slot_count {
-        '✗'
-      } else {
-        slides[landing - at.slot - 1]
-      }
-  }
-}
-
-fn drawn_slam(before: Board, frame_number: Int) -> Text {
-  var frame = Frame.new((width, height))
-  draw_slam(edit frame, Position { board: before }, frame_number)
-  frame.text()
-}
-
-test "the fridge's pieces stay where they were as the door starts to fold" {
-  before = board_of(["....T|s....", "...M.|.t..."])
-  shown = flat_board(drawn_slam(before, 0))
-  expect squares.all(at => at.half is :door or shown.at(at) == before.at(at))
-}
-
-test "once the door has folded, a slam shows the pieces as they met, and then as they landed" {
-  before = board_of(["....T|s....", "...M.|.t...", "M....|....s", ".S.m.|.S.T."])
-  after = board_of(["....T|..s..", "..M..|.t...", "M....|.....", "...m.|..ST."])
-  shown = List.filled_by(slam_frames, number => folded_board(drawn_slam(before, number)))
-  expect shown[folding_widths.size..]
-    == List.filled(frames_face_to_face, before) + List.filled(frames_after_shoves, after)
-}
-
-test "a slam of any board ends on the board that play goes on from" (before: Board) {
-  expect folded_board(drawn_slam(before, slam_frames - 1))
-    == Position { board: before }.after(:swing).board
 }
