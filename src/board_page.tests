@@ -59,6 +59,16 @@ test "a move is played by keys, and answered after a pause" {
   expect player.game().turns.is_empty()
 }
 
+test "the first move in README.md goes as it says" {
+  var player = Player {}
+  expect status(player.press("{start_as_condiments}{enter}{left}{enter}"))[..4] == [
+    "The Leftovers are thinking…",
+    "You moved the soy sachet from B2 to C2.",
+    "The door is open. Shutting it makes facing pieces shove.",
+    "C2: Your soy sachet, height 1. It moves one step in any direction.",
+  ]
+}
+
 test "a good player wins a whole game by keys, with either army" {
   set_time_limit(120s)
   var player = player_in(Game.new(), each(Army.all)), rng = random.new(1)
