@@ -141,8 +141,8 @@ turns, counting itself. On their turns, it points out where they could win.
 Turns that are taken back can't be restored, so playing on from an earlier turn asks first, as `q` does.
 
 ## What's proved
-`stet prove` shows that these hold in every game. They're about what the commands do, and not about
-the keys or the screen. Only the last of them rules out a crash.
+`stet prove` shows that these hold in every game. They cover the commands and the prompt's text, and
+not the keys or the screen. Only the last of them rules out a crash.
 
 - **Slams.** Each door square meets exactly one shelf square. A slam puts each piece where the rule
   says, going only by the board before it. A piece is lost only off the end of its shelf, and none
@@ -154,10 +154,10 @@ the keys or the screen. Only the last of them rules out a crash.
   move is allowed. Asked to move on its turn, the opponent makes one legal move, and its search ends.
 - **The prompt.** On your turn, it warns of every threat to win at once. Unless a command has just been
   refused, it gives no false warning then, and says truly whether a game is over and who won.
-- **The coach.** Its advice and its remarks are just as described above, so it neither overlooks nor
-  invents a win or a safe move. Asking changes neither the game nor the luck that varies the opponent's
-  replies. Playing its move is just like making the hinted move by hand. A hint says that its move
-  draws exactly when it does, but the coach's other words are only tested.
+- **The coach.** It chooses its move and its remarks just as described above, so it neither overlooks
+  nor invents a win in up to 3 or a safe move. Asking changes neither the game nor the luck that varies
+  the opponent's replies. Playing its move is just like making the hinted move by hand. A hint says that
+  its move draws exactly when it does. Its other words, and where it puts the cursor, are only tested.
 - **Crashes.** A move, swing or undo that you make by hand can't crash, unless memory runs out. That
   doesn't cover the drawing, the opponent's search or anything that asks the coach, including `p`.
   There, any index or sum that the compiler can't prove safe is checked as the program runs.
