@@ -1,6 +1,6 @@
 // Looking back over a game, and playing on from there. src/question.tests has the question about
 // that.
-import ./games { continued, lost_siege, played, stalled_siege, step }
+import ./games { continued, lost_siege, stalled_siege, step }
 import ./keys {
   down, enter, escape, left, look_back_one_turn, move_next_piece, play_on, right, space, tab, up,
 }
